@@ -1,0 +1,112 @@
+// A feeder as the electrician describes it: a tree of poles, and the loads that hang on them.
+import ./phasor { Complex }
+
+pub table Phase | letter: Str | degrees: F64 {
+  a             | "A"         | 0.0
+  b             | "B"         | -120.0
+  c             | "C"         | 120.0
+}
+
+// The impedance of each phase conductor and of the neutral, for a unit of length.
+pub data Wire { phase_ohms: Complex, neutral_ohms: Complex }
+
+// The line that feeds a pole. `from` is the position of the pole that's nearer the source.
+pub data Span { from: Size, phases: List<Phase>, wire: Wire, length: F64 }
+
+// Only the source has no span.
+pub data Pole { name: Text, span: Span? }
+
+// A load between one phase and the neutral. A single-phase customer has one tap, and a three-phase
+// customer has three, which share the load equally.
+pub data Tap {
+  customer: Text,
+  pole: Size,
+  phase: Phase,  // before any move
+  is_single_phase: Bool,
+  power_factor: F64,
+  kilowatts: List<F64>,  // for each time of day
+}
+
+pub data Limits { low: F64, high: F64 }
+
+// Each pole comes after the one that feeds it, so the source is first.
+pub type Feeder {
+  pub readonly source_volts: F64,
+  pub readonly limits: Limits,
+  pub readonly times: List<Text>,
+  pub readonly poles: List<Pole>,
+  pub readonly taps: List<Tap> = [],
+}
+
+pub type WiringError = phase_missing(Phase) | wrong_load_count
+
+pub fn Feeder.new(
+  source: Str,
+  source_volts: F64,
+  limits: Limits,
+  take times: List<Text>,
+) -> Feeder {
+  Feeder { source_volts, limits, times, poles: [Pole { name: source, span: none }] }
+}
+
+// Every span between the source and the pole carries the phase.
+pub spec fn is_carried(poles: [Pole], pole: Int, phase: Phase) -> Bool {
+  decreases max(pole, 0)
+
+  if not 0 <= pole < poles.size { return false }
+  span = poles[pole].span else return true
+  span.from < pole and span.phases.has(phase) and is_carried(poles, span.from, phase)
+}
+
+pub fn Feeder.reaches(self, pole: Size, phase: Phase) -> Bool {
+  claim result == is_carried(@poles, pole, phase)
+
+  if pole >= @poles.size { return false }
+  var at = pole
+  while @poles[at].span is some(span) {
+    invariant at < @poles.size
+    invariant is_carried(@poles, pole, phase) == is_carried(@poles, at, phase)
+
+    if span.from >= at or not span.phases.has(phase) { return false }
+    at = span.from
+  }
+
+  true
+}
+
+fn Feeder.check_reach(self, pole: Size, phases: [Phase]) {
+  for phase in phases {
+    if not @reaches(pole, phase) { fail WiringError.phase_missing(phase) }
+  }
+}
+
+pub fn Feeder.add_pole(edit self, name: Str, take span: Span) {
+  require span.from < @poles.size
+
+  @check_reach(span.from, span.phases)
+  @poles.push(Pole { name, span })
+}
+
+pub fn Feeder.add_customer(
+  edit self,
+  name: Str,
+  pole: Size,
+  phases: [Phase],
+  power_factor: F64,
+  kilowatts: [F64],
+) {
+  require pole < @poles.size, phases.size == 1 or phases == Phase.all
+
+  @check_reach(pole, phases)
+  if kilowatts.size != @times.size { fail WiringError.wrong_load_count }
+  for phase in phases {
+    @taps.push(Tap {
+      customer: name,
+      pole,
+      phase,
+      is_single_phase: phases.size == 1,
+      power_factor,
+      kilowatts: kilowatts.map(total => total / F64(phases.size)),
+    })
+  }
+}
