@@ -1,0 +1,82 @@
+const sample: [u8] = embed "../samples/creek-road.feeder"
+
+const small = """
+  source tx 230
+  limits 216 253
+  times day night
+  wire w 1 2 3 4
+  span tx end ca w 0.5  # a comment
+  customer farm end C 0.9 5 -1
+  """
+
+test "a small feeder is read, even with a byte-order mark and CR LF" {
+  feeder = parse(each(small, "\u{feff}" + small.replace("\n", "\r\n")))
+  expect feeder.source_volts == 230.0 and feeder.limits == Limits { low: 216.0, high: 253.0 }
+  expect feeder.times == ["day", "night"] and feeder.poles.map(pole => pole.name) == ["tx", "end"]
+  wire = Wire {
+    phase_ohms: Complex { re: 1.0, im: 2.0 },
+    neutral_ohms: Complex { re: 3.0, im: 4.0 },
+  }
+
+  expect feeder.poles[1].span == Span { from: 0, phases: [:a, :c], wire, length: 0.5 }
+  [tap] = feeder.taps else panic("there's one customer")
+  expect tap.customer == "farm" and tap.pole == 1 and tap.phase == :c and tap.is_single_phase
+  expect tap.power_factor == 0.9 and tap.kilowatts == [5.0, -1.0]
+}
+
+test "the sample is read" {
+  feeder = parse(sample.utf8_lossy())
+  expect feeder.poles.size == 10 and feeder.taps.size == 14
+}
+
+table BadLine     | text: Str                       | message: Str {
+  unknown_keyword | "pole x"                        | "pole isn't one of source, limits,"
+  second_source   | "source other 230"              | "there's already a source line"
+  short_wire      | "wire v 1 1"                    | "expected `wire NAME"
+  same_wire       | "wire w 1 1 1 1"                | "there's already a wire named w"
+  negative_ohms   | "wire v 1 1 -1 1"               | "an impedance has to be a number from 0"
+  ring            | "span end tx A w 1"             | "tx is already fed"
+  island          | "span far on A w 1"             | "no span above this line leads to far"
+  unknown_wire    | "span end on A v 1"             | "no wire above this line is named v"
+  no_length       | "span end on A w 0"             | "a length has to be"
+  repeated_phase  | "span end on AA w 1"            | "expected phases such as"
+  unknown_phase   | "span end on AN w 1"            | "expected phases such as"
+  phase_from_air  | "span end on B w 1"             | "phase B doesn't reach end"
+  same_customer   | "customer farm end A 1 1 1"     | "there's already a customer named farm"
+  out_of_reach    | "customer barn end B 1 1 1"     | "phase B doesn't reach end"
+  two_phases      | "customer barn end AC 1 1 1"    | "a customer is on one phase or on ABC"
+  percent         | "customer barn end A 95 1 1"    | "a power factor has to be"
+  too_few_loads   | "customer barn end A 1 1"       | "expected one load for each of day, night"
+  not_a_number    | "customer barn end A 1 1 nan"   | "a load has to be"
+  huge_load       | "customer barn end A 1 1 1e300" | "a load has to be"
+}
+
+fn mistake_in(text: Str) -> Mistake {
+  _ = parse(text) catch mistake { return mistake }
+  panic("the text was accepted")
+}
+
+test "a bad line is refused, with its number" {
+  bad = each(BadLine.all)
+  mistake = mistake_in("{small}\n\n{bad.text}")
+  expect mistake.line == 8 and mistake.message.starts_with(bad.message)
+}
+
+test "the source, the limits and the times have to make sense" {
+  expect mistake_in(small.replace("tx 230", "tx 0")).line == 1
+  expect mistake_in(small.replace("216 253", each("253 216", "216 216", "216"))).line == 2
+  expect mistake_in(small.replace("day night", each("day day", ""))).line == 3
+}
+
+test "a missing line is named" {
+  keyword = each("source", "limits", "times", "customer")
+  mistake = mistake_in(small.replace(keyword, "#"))
+  expect mistake.line is none and mistake.message.starts_with("there's no line `{keyword} ")
+}
+
+test "a damaged file is read or refused, and never panics" (position: u16, new_byte: u8?) {
+  var input = copy small.bytes
+  index = Int(position) % input.size
+  if new_byte is some(byte) { input[index] = byte } else { input.truncate(index) }
+  _ = parse(input.utf8_lossy()) catch mistake { expect not mistake.message.is_empty() }
+}
