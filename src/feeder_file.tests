@@ -1,4 +1,4 @@
-const sample: [u8] = embed "../samples/creek-road.feeder"
+import ./helpers
 
 const small = """
   source tx 230
@@ -25,7 +25,7 @@ test "a small feeder is read, even with a byte-order mark and CR LF" {
 }
 
 test "the sample is read" {
-  feeder = parse(sample.utf8_lossy())
+  feeder = parse(helpers.sample_text())
   expect feeder.poles.size == 10 and feeder.taps.size == 14
 }
 

@@ -1,0 +1,37 @@
+// A feeder with its source voltages and loads turned into phasors, ready to be swept many times.
+import ./conversions
+import ./feeder { Feeder, Phase }
+import ./phasor { Complex, Polar }
+
+// A phasor for each of A, B and C.
+pub type PerPhase = [Complex; 3]
+
+pub type Circuit {
+  pub readonly feeder: Feeder,
+  pub readonly source_volts: PerPhase,
+  pub readonly demand: List<List<Complex>>,  // in volt-amperes, for each time and then each tap
+}
+
+pub fn Circuit.new(take feeder: Feeder) -> Circuit {
+  claim if succeeds { identical(result.feeder, old feeder) }
+
+  source = conversions.to_rectangular(Phase.all.map(phase => Polar {
+    magnitude: feeder.source_volts,
+    radians: phase.degrees.to_radians(),
+  }))
+
+  // The complex power that each tap draws for one kilowatt, at its lagging power factor.
+  per_kilowatt = conversions.to_rectangular(feeder.taps.map(tap => Polar {
+    magnitude: 1000.0 / tap.power_factor,
+    radians: tap.power_factor.acos(),
+  }))
+
+  demand = List.filled_by(feeder.times.size, time => {
+    List.filled_by(feeder.taps.size, tap => per_kilowatt[tap] * feeder.taps[tap].kilowatts[time])
+  })
+
+  Circuit { feeder, source_volts: [source[0], source[1], source[2]], demand }
+}
+
+// The phase of each tap before any move.
+pub fn Circuit.starting_phases(self) -> List<Phase> { @feeder.taps.map(tap => tap.phase) }

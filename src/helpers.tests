@@ -1,0 +1,59 @@
+// Feeders for the tests of several modules.
+import ./circuit { Circuit }
+import ./feeder_file
+
+const sample_bytes: [u8] = embed "../samples/creek-road.feeder"
+
+pub fn sample_text() -> Text { sample_bytes.utf8_lossy() }
+
+pub fn circuit_of(text: Str) -> Circuit { Circuit(feeder_file.parse(text)) }
+
+// A 230 V source and a pole named `end`, with 0.5 ohms in each phase and 0.5 in the neutral.
+pub fn one_span(limits: Str, times: Str, customers: [Str]) -> Text {
+  var text = "source tx 230\nlimits {limits}\ntimes {times}\n"
+  text.add("wire w 0.5 0 0.5 0\nspan tx end ABC w 1\n")
+  for customer in customers { text.add("customer {customer}\n") }
+  text
+}
+
+// Generated feeders are made from these, with few enough values that ties are common.
+pub type Choice = Int where 0 <= it <= 6
+pub type Load = Int where -3 <= it <= 8
+pub data DrawnSpan { from: Choice, phases: Choice, length: Choice }
+pub data DrawnCustomer { pole: Choice, phase: Choice, loads: [Load; 2] }
+pub data DrawnFeeder { spans: [DrawnSpan; 4], customers: [DrawnCustomer; 5], margin: Choice }
+
+fn letter(phases: Str, choice: Choice) -> Str {
+  at = choice % phases.size
+  phases[at..at + 1]
+}
+
+// The limits are from 2 to 14 V either side of the source, so some customers start outside them.
+pub fn DrawnFeeder.text(self) -> Text {
+  margin = 2 + 2 * @margin
+  var text = "source p0 230\nlimits {230 - margin} {230 + margin}\ntimes day night\n"
+  text.add("wire w 0.3 0.25 0.4 0.3\n")
+  var reaching: List<Text> = ["ABC"]
+  for span in @spans {
+    from = span.from % reaching.size
+    above = reaching[from]
+    drops_a_phase = above.size > 1 and span.phases < above.size
+    phases = if drops_a_phase { above.replace(letter(above, span.phases), "") } else { above }
+    text.add("span p{from} p{reaching.size} {phases} w {F64(span.length + 1) * 0.02}\n")
+    reaching.push(phases)
+  }
+
+  for at, customer in @customers {
+    pole = reaching.size - 1 - customer.pole % reaching.size
+    there = reaching[pole]
+    phase = if customer.phase == 5 and there == "ABC" {
+      there[..]
+    } else {
+      letter(there, customer.phase)
+    }
+
+    text.add("customer c{at} p{pole} {phase} 0.9 {customer.loads[0]} {customer.loads[1]}\n")
+  }
+
+  text
+}

@@ -1,0 +1,128 @@
+// The backward/forward sweep for one time of day, and the checks that its result has to pass.
+import ./circuit { Circuit, PerPhase }
+import ./feeder { Phase, Pole }
+import ./phasor { Complex, zero }
+
+// A sweep has settled when no voltage moved by more than this share of the source's.
+pub const settling_tolerance = 1e-9
+
+// Source power may differ from loads plus losses by this share of the loads' total size. One
+// volt-ampere is added to that size, since a share of almost nothing is less than rounding.
+pub const power_tolerance = 1e-6
+
+// A healthy feeder takes about a dozen. Only one that's close to voltage collapse needs hundreds.
+const max_sweeps = 500
+
+// Complex power, in volt-amperes. Each figure is worked out on its own, and not from the others.
+pub data Accounts {
+  source: Complex,
+  loads: Complex,
+  losses: Complex,
+  load_size: F64,  // the loads' magnitudes added up, so that an export doesn't cancel a load
+}
+
+pub fn Accounts.mismatch(self) -> F64 { (@source - @loads - @losses).magnitude() }
+
+// Each list has an item for each pole.
+pub data Phasors {
+  volts: List<PerPhase>,  // from phase to neutral, and meaningless for a phase that isn't there
+  amps: List<PerPhase>,   // arriving at the pole
+}
+
+// The result of a sweep. It can't be made unless it passed both checks.
+pub type Flow { pub readonly phasors: Phasors, pub readonly accounts: Accounts, last_change: F64 }
+  claim @last_change <= settling_tolerance
+  claim (@accounts.source - @accounts.loads - @accounts.losses).magnitude()
+    <= power_tolerance * (@accounts.load_size + 1.0)
+
+pub type SweepError = not_settled | power_mismatch
+
+fn Flow.checked(take phasors: Phasors, accounts: Accounts, last_change: F64) -> Flow {
+  // Each test is written so that a NaN fails it.
+  if not (last_change <= settling_tolerance) { fail SweepError.not_settled }
+  if not (accounts.mismatch() <= power_tolerance * (accounts.load_size + 1.0)) {
+    fail SweepError.power_mismatch
+  }
+
+  Flow { phasors, accounts, last_change }
+}
+
+pub fn neutral_amps(amps: PerPhase) -> Complex { amps[0] + amps[1] + amps[2] }
+
+// Finds each tap's current at the present voltages, and adds the currents up toward the source.
+fn Phasors.sweep_back(edit self, circuit: Circuit, time: Size, phases: [Phase]) {
+  for edit amps in @amps { amps = [zero; 3] }
+  for tap, power in circuit.demand[time] {
+    pole = circuit.feeder.taps[tap].pole
+    phase = Int(phases[tap])
+    volts = @volts[pole][phase]
+    @amps[pole][phase] += power.conjugate() * volts * (1.0 / volts.magnitude_squared())
+  }
+
+  for at, pole in reverse circuit.feeder.poles {
+    span = pole.span else continue
+    for phase in 0..3 { @amps[span.from][phase] += @amps[at][phase] }
+  }
+}
+
+// Subtracts each span's drop, from the source outward. Returns the largest change, in volts.
+fn Phasors.sweep_out(edit self, poles: [Pole]) -> F64 {
+  var largest_squared = 0.0
+  for at, pole in poles {
+    span = pole.span else continue
+    neutral_drop = span.wire.neutral_ohms * neutral_amps(@amps[at])
+    for phase in 0..3 {
+      drop = (span.wire.phase_ohms * @amps[at][phase] + neutral_drop) * span.length
+      volts = @volts[span.from][phase] - drop
+      largest_squared = max(largest_squared, (volts - @volts[at][phase]).magnitude_squared())
+      @volts[at][phase] = volts
+    }
+  }
+
+  largest_squared.sqrt()
+}
+
+// The loads are the ones that were entered, so the accounts balance only if the currents really
+// deliver them at the final voltages.
+fn Phasors.accounts(self, circuit: Circuit, time: Size) -> Accounts {
+  var accounts = Accounts { source: zero, loads: zero, losses: zero, load_size: 0.0 }
+  for phase, volts in circuit.source_volts {
+    accounts.source += volts * @amps[0][phase].conjugate()
+  }
+
+  for power in circuit.demand[time] {
+    accounts.loads += power
+    accounts.load_size += power.magnitude()
+  }
+
+  for at, pole in circuit.feeder.poles {
+    span = pole.span else continue
+    in_phases = span.wire.phase_ohms * @amps[at].sum(amps => amps.magnitude_squared())
+    in_neutral = span.wire.neutral_ohms * neutral_amps(@amps[at]).magnitude_squared()
+    accounts.losses += (in_phases + in_neutral) * span.length
+  }
+
+  accounts
+}
+
+// Solves the feeder at one time of day, with each tap on the phase that `phases` gives. It always
+// starts from the source's voltages, so the result doesn't depend on the moves that led here.
+pub fn solve(circuit: Circuit, time: Size, phases: [Phase]) -> Flow {
+  require time < circuit.demand.size, phases.size == circuit.feeder.taps.size
+
+  poles = circuit.feeder.poles
+  var phasors = Phasors {
+    volts: List.filled(poles.size, circuit.source_volts),
+    amps: List.filled(poles.size, [zero; 3]),
+  }
+
+  var change = F64.infinity()
+  for _ in 0..max_sweeps {
+    phasors.sweep_back(circuit, time, phases)
+    change = phasors.sweep_out(poles) / circuit.feeder.source_volts
+    if change <= settling_tolerance { break }
+  }
+
+  accounts = phasors.accounts(circuit, time)
+  Flow.checked(phasors, accounts, change)
+}

@@ -1,0 +1,71 @@
+import ./helpers { DrawnFeeder, circuit_of, one_span }
+
+fn solve_one_span(customers: [Str]) -> Flow {
+  circuit = circuit_of(one_span("216 253", "noon", customers))
+  solve(circuit, 0, circuit.starting_phases())
+}
+
+test "one load matches the answer by hand" {
+  // 20 A through 1 ohm, out and back, leaves 210 V. That's 4.2 kW, and 400 W is lost.
+  flow = solve_one_span(["farm end A 1 4.2"])
+  expect flow.phasors.volts[1][0].magnitude().is_near(210.0, 1e-6)
+  expect flow.accounts.losses.re.is_near(400.0, 1e-4)
+    and flow.accounts.source.re.is_near(4600.0, 1e-4)
+
+  // The neutral rises by 10 V, which lifts the idle phases to the root of 230² + 10² + 230 × 10.
+  expect flow.phasors.volts[1][each(1, 2)].magnitude().is_near(55_300.0.sqrt(), 1e-6)
+}
+
+test "a balanced load has no neutral current, and half the drop" {
+  flow = solve_one_span(["mill end ABC 1 13.2"])
+  expect flow.phasors.volts[1].all(volts => volts.magnitude().is_near(220.0, 1e-6))
+  expect neutral_amps(flow.phasors.amps[1]).magnitude() < 1e-9
+}
+
+test "an export raises the voltage" {
+  expect solve_one_span(["roof end B 1 -2.4"]).phasors.volts[1][1].magnitude().is_near(240.0, 1e-6)
+}
+
+test "a power factor lags" {
+  flow = solve_one_span(["pump tx A 0.8 1.84"])
+  expect (flow.phasors.amps[0][0] - Complex { re: 8.0, im: -6.0 }).magnitude() < 1e-9
+}
+
+test "no load, or a vanishing one, leaves the source's voltage" {
+  flow = solve_one_span(["idle end A 0.9 {each("0", "1e-12", "1e-200", "1e-323")}"])
+  expect flow.phasors.volts[1][0].magnitude().is_near(230.0, 1e-9)
+}
+
+test "a load that the line can't deliver gives no result" {
+  // The most that 230 V can send through 1 ohm is 13.225 kW. 52.9 kW makes the first sweep give 0
+  // V.
+  expect solve_one_span(["farm end A 1 13.1"]).phasors.volts[1][0].magnitude() > 115.0
+  expect solve_one_span(["farm end A 1 {each(13.3, 52.9, 1e9)}"]) fails :not_settled
+}
+
+test "the check refuses a sweep that's still moving, or whose power doesn't add up" {
+  flow = solve_one_span(["farm end A 1 4.2"])
+  expect Flow.checked(flow.phasors, flow.accounts, each(2e-9, F64.nan())) fails :not_settled
+
+  // The tolerance here is 0.0042 VA.
+  stray = each(Complex { re: 0.005, im: 0.0 }, Complex { re: 0.0, im: -0.005 }, zero * F64.nan())
+  accounts = Accounts { ..flow.accounts, losses: flow.accounts.losses + stray }
+  expect Flow.checked(flow.phasors, accounts, 0.0) fails :power_mismatch
+}
+
+test "each pole passes on the current that its own loads don't use" (drawn: DrawnFeeder) {
+  circuit = circuit_of(drawn.text())
+  flow = solve(circuit, 0, circuit.starting_phases())
+  for at in 0..circuit.feeder.poles.size {
+    for phase in Phase.all {
+      var amps = flow.phasors.amps[at][Int(phase)]
+      for next, pole in circuit.feeder.poles {
+        if pole.span?.from == at { amps -= flow.phasors.amps[next][Int(phase)] }
+      }
+
+      taps = circuit.feeder.taps.filter(tap => tap.pole == at and tap.phase == phase)
+      delivered = flow.phasors.volts[at][Int(phase)] * amps.conjugate()
+      expect delivered.re.is_near(taps.sum(tap => tap.kilowatts[0] * 1000.0), 1e-3)
+    }
+  }
+}
