@@ -27,7 +27,7 @@ pub data Tap {
   kilowatts: List<F64>,  // for each time of day
 }
 
-pub data Limits { low: F64, high: F64 }
+pub data Limits { low: F64, high: F64 } where low < high
 
 // Each pole comes after the one that feeds it, so the source is first.
 pub type Feeder {

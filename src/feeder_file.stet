@@ -70,13 +70,14 @@ fn only_line(lines: [Line], keyword: Keyword) -> Line {
 }
 
 fn read_limits(line: Line) -> Limits {
-  [low, high] = line.words else fail line.malformed()
-  limits = Limits { low: line.quantity(low, :volts), high: line.quantity(high, :volts) }
-  if limits.low >= limits.high {
+  [lowest, highest] = line.words else fail line.malformed()
+  low = line.quantity(lowest, :volts)
+  high = line.quantity(highest, :volts)
+  if low >= high {
     fail line.mistake("the lowest voltage has to be below the highest")
   }
 
-  limits
+  Limits { low, high }
 }
 
 fn read_times(line: Line) -> List<Text> {
