@@ -1,0 +1,94 @@
+import ./helpers { DrawnFeeder, circuit_of, one_span, sample_text }
+
+fn plan_for(limits: Str, customers: [Str]) -> Plan {
+  find_plan(circuit_of(one_span(limits, "dawn dusk", customers)), 4, 50)
+}
+
+fn final_score(plan: Plan) -> Score { score_of(plan.circuit, plan.stages[plan.moves.size]) }
+
+test "three equal loads on one phase are spread out in two moves" {
+  plan = plan_for("216 253", ["x end A 1 2 2", "y end A 1 2 2", "z end A 1 2 2"])
+  expect plan.moves.size == 2 and final_score(plan).imbalance < 1e-6
+}
+
+test "a balanced feeder is left alone" {
+  expect plan_for("216 253", ["x end A 1 2 2", "y end B 1 2 2", "z end C 1 2 2"]).moves.is_empty()
+}
+
+test "a move that gains almost nothing isn't proposed" {
+  expect plan_for("200 253", ["farm end A 1 3 3", "lamp end A 1 0.03 0.03"]).moves.is_empty()
+}
+
+test "a small move is proposed if it brings the last customer inside the limits" {
+  // Together they get 210 V, and the farm alone gets 210.03 V.
+  plan = plan_for("210.01 253", ["farm end A 1 4.195 0", "lamp end A 1 0.005 0"])
+  expect plan.moves.size == 1 and final_score(plan).excess == 0.0
+}
+
+const needs_a_swap: List<Text> = [
+  "a1 end A 1 2 2",
+  "a2 end A 1 2 2",
+  "b1 end B 1 1.4 1.4",
+  "b2 end B 1 1.4 1.4",
+  "c end C 1 3.4 3.4",
+]
+
+test "a swap is found, though its first half makes the balance worse" {
+  plan = plan_for("180 260", needs_a_swap)
+  imbalances = plan.stages.map(stage => stage.imbalance(plan.circuit))
+  expect plan.moves.size == 2 and imbalances[1] > imbalances[0] and imbalances[2] < 1e-6
+}
+
+test "that swap is given up if its first half would break the limits" {
+  expect plan_for("214 260", needs_a_swap).moves.is_empty()
+}
+
+test "loads that peak at different times are put together" {
+  plan = plan_for("200 260", [
+    "dairy1 end A 1 2 0",
+    "dairy2 end A 1 2 0",
+    "dairy3 end C 1 2 0",
+    "home1 end B 1 0 2",
+    "home2 end B 1 0 2",
+    "home3 end C 1 0 2",
+  ])
+  expect plan.moves.size == 2 and final_score(plan).imbalance < 1e-6
+}
+
+test "the sample's customers are all brought inside the limits" {
+  plan = find_plan(circuit_of(sample_text()), 4, 50)
+  expect plan.stages[0].excess(plan.circuit.feeder.limits) > 0.0 and final_score(plan).excess == 0.0
+}
+
+// Every safe plan of up to `left` more moves, found without the beam.
+fn all_drafts(plan: Plan, left: Int) -> List<Draft> {
+  var drafts: List<Draft> = [Draft { moves: plan.moves, score: final_score(plan) }]
+  if left == 0 { return drafts }
+  for tap in 0..plan.circuit.feeder.taps.size {
+    if plan.moves.any(move => move.tap == tap) { continue }
+    for to in Phase.all {
+      var longer = copy plan
+      longer.add(Move { tap, to }) catch _ { continue }
+      drafts.append(all_drafts(longer, left - 1))
+    }
+  }
+
+  drafts
+}
+
+test "on a small feeder, no safe plan is worth more than the one that's found" (
+  drawn: DrawnFeeder,
+) {
+  circuit = circuit_of(drawn.text())
+  plan = find_plan(circuit, 2, 50)
+  expect plan.moves.size <= 2
+  found = Draft { moves: plan.moves, score: final_score(plan) }
+  start = score_of(circuit, plan.stages[0])
+  for other in all_drafts(Plan(circuit), 2) {
+    if other.moves.size > found.moves.size {
+      expect not other.is_worth_more_than(found, start)
+    } else {
+      expect found.score.excess <= other.score.excess
+    }
+  }
+}
