@@ -29,6 +29,8 @@ pub data Tap {
 
 pub data Limits { low: F64, high: F64 } where low < high
 
+pub fn Limits.has(self, volts: F64) -> Bool { @low <= volts <= @high }
+
 // Each pole comes after the one that feeds it, so the source is first.
 pub type Feeder {
   pub readonly source_volts: F64,

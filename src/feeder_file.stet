@@ -55,6 +55,11 @@ fn split_lines(text: Str) -> List<Line> {
       fail Mistake { line: index + 1, message: "{first} isn't one of {choices}" }
     }
 
+    // Names are printed as they're written.
+    if words.any(word => word.char_list().any(char => char.is_unsafe_to_print())) {
+      fail Mistake { line: index + 1, message: "there's a control character in this line" }
+    }
+
     lines.push(Line { number: index + 1, keyword, words: words[1..] })
   }
 

@@ -31,6 +31,7 @@ test "the sample is read" {
 
 table BadLine     | text: Str                       | message: Str {
   unknown_keyword | "pole x"                        | "pole isn't one of source, limits,"
+  escape          | "wire \u{1b}[2J 1 1 1 1"        | "there's a control character"
   second_source   | "source other 230"              | "there's already a source line"
   short_wire      | "wire v 1 1"                    | "expected `wire NAME"
   same_wire       | "wire w 1 1 1 1"                | "there's already a wire named w"
