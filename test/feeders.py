@@ -1,0 +1,68 @@
+"""Invents branching feeders for the scripts in this folder."""
+from dataclasses import dataclass
+
+SOURCE_VOLTS = 240
+PHASE_OHMS = complex(0.25, 0.27)
+NEUTRAL_OHMS = complex(0.4, 0.3)
+
+
+@dataclass
+class Span:
+    start: int
+    end: int
+    phases: str
+    km: float
+
+
+@dataclass
+class Customer:
+    name: str
+    pole: int
+    phases: str
+    power_factor: float
+    kilowatts: list
+
+
+@dataclass
+class Feeder:
+    low: int
+    high: int
+    times: int
+    spans: list
+    customers: list
+
+    def reaching(self, pole):
+        return self.spans[pole - 1].phases if pole else "ABC"
+
+    def text(self):
+        lines = [
+            f"source p0 {SOURCE_VOLTS}",
+            f"limits {self.low} {self.high}",
+            "times " + " ".join(f"t{time}" for time in range(self.times)),
+            f"wire w {PHASE_OHMS.real} {PHASE_OHMS.imag} {NEUTRAL_OHMS.real} {NEUTRAL_OHMS.imag}",
+        ]
+        lines += [f"span p{s.start} p{s.end} {s.phases} w {s.km}" for s in self.spans]
+        for c in self.customers:
+            loads = " ".join(map(str, c.kilowatts))
+            lines.append(f"customer {c.name} p{c.pole} {c.phases} {c.power_factor} {loads}")
+        return "\n".join(lines) + "\n"
+
+
+def invent(rng, poles, customers, times):
+    """Phase A is overused. Spans and loads shrink as they multiply, so the voltage drop stays realistic."""
+    margin = rng.choice([4, 8, 16])
+    feeder = Feeder(SOURCE_VOLTS - margin, SOURCE_VOLTS + margin, times, [], [])
+    trunk = poles // 2
+    for end in range(1, poles + 1):
+        start = end - 1 if end <= trunk else rng.randrange(end)
+        phases = feeder.reaching(start)
+        if end > trunk and len(phases) > 1 and rng.random() < 0.5:
+            phases = phases.replace(rng.choice(phases), "")
+        feeder.spans.append(Span(start, end, phases, rng.uniform(0.3, 1.5) / poles))
+    for number in range(customers):
+        pole = rng.randrange(poles + 1)
+        there = feeder.reaching(pole)
+        phases = "ABC" if there == "ABC" and rng.random() < 0.1 else rng.choice(there + there[0])
+        loads = [rng.uniform(-15, 70) / customers for _ in range(times)]
+        feeder.customers.append(Customer(f"c{number}", pole, phases, rng.uniform(0.8, 1), loads))
+    return feeder
