@@ -8,7 +8,7 @@ import ./plan { Move, Plan, try_move }
 
 pub type Width = Int where it >= 1
 
-// A move is worth a visit if it takes this share off the starting excess or imbalance.
+// The share of the starting excess or imbalance that makes a move worth a visit.
 const worthwhile_share = 0.05
 
 // In volts or amps. It keeps a feeder that's nearly perfect from getting a plan.
@@ -29,18 +29,26 @@ fn Draft.phases(self, circuit: Circuit) -> List<Phase> {
   phases
 }
 
+// What each move has to gain. Among many customers no one move can do much, so there it's enough to
+// gain an average customer's share.
+fn gain_needed(circuit: Circuit, start: Score) -> Score {
+  share = min(worthwhile_share, 1.0 / F64(circuit.feeder.taps.size))
+  Score {
+    excess: max(start.excess * share, smallest_gain),
+    imbalance: max(start.imbalance * share, smallest_gain),
+  }
+}
+
 // Whether this draft gains enough over a shorter one to pay for its extra moves.
-fn Draft.is_worth_more_than(self, shorter: Draft, start: Score) -> Bool {
+fn Draft.is_worth_more_than(self, shorter: Draft, needed: Score) -> Bool {
   extra_moves = F64(@moves.size - shorter.moves.size)
-  volts_needed = max(start.excess * worthwhile_share, smallest_gain) * extra_moves
-  amps_needed = max(start.imbalance * worthwhile_share, smallest_gain) * extra_moves
   volts_gained = shorter.score.excess - @score.excess
   amps_gained = shorter.score.imbalance - @score.imbalance
   brings_everyone_inside = @score.excess == 0.0 and volts_gained > 0.0
 
   brings_everyone_inside
-    or volts_gained >= volts_needed
-    or (volts_gained >= 0.0 and amps_gained >= amps_needed)
+    or volts_gained >= needed.excess * extra_moves
+    or (volts_gained >= 0.0 and amps_gained >= needed.imbalance * extra_moves)
 }
 
 // Every safe way to add a move to a draft. Nobody is moved twice.
@@ -77,13 +85,14 @@ fn best_distinct(circuit: Circuit, ranked: [Draft], width: Width) -> List<Draft>
 }
 
 fn propose(circuit: Circuit, start: Score, max_moves: Size, width: Width) -> List<Move> {
+  needed = gain_needed(circuit, start)
   var best = Draft { moves: [], score: start }
   var beam: List<Draft> = [best]
   for _ in 0..max_moves {
     var ranked = beam.flat_map(draft => draft.extensions(circuit))
     if ranked.is_empty() { break }
     ranked.sort_by(draft => (draft.score.excess, draft.score.imbalance))
-    if ranked.first_where(draft => draft.is_worth_more_than(best, start)) is some(better) {
+    if ranked.first_where(draft => draft.is_worth_more_than(best, needed)) is some(better) {
       best = better
     }
 

@@ -83,12 +83,19 @@ test "on a small feeder, no safe plan is worth more than the one that's found" (
   plan = find_plan(circuit, 2, 50)
   expect plan.moves.size <= 2
   found = Draft { moves: plan.moves, score: final_score(plan) }
-  start = score_of(circuit, plan.stages[0])
+  needed = gain_needed(circuit, score_of(circuit, plan.stages[0]))
   for other in all_drafts(Plan(circuit), 2) {
     if other.moves.size > found.moves.size {
-      expect not other.is_worth_more_than(found, start)
+      expect not other.is_worth_more_than(found, needed)
     } else {
       expect found.score.excess <= other.score.excess
     }
   }
+}
+
+test "a lopsided feeder gets a plan even if each of its customers is small" {
+  customers = List.filled_by(60, number => "house{number} end A 1 0.1 0.1")
+  plan =
+    find_plan(circuit_of(one_span("180 260", "dawn dusk", customers.map(line => line[..]))), 2, 5)
+  expect plan.moves.size == 2
 }
