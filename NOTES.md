@@ -17,3 +17,19 @@
 4. The figures after a move are for my feeder with that move and the earlier ones made, and no
    other change.
 5. A wrong conversion from Python is never used.
+
+## Other rules
+- A plan moves each customer at most once.
+- A longer plan is chosen only if it brings the last customer inside the limits, or each extra move
+  takes 5% off the starting excess or the starting imbalance. With more than 20 loads the share is
+  one over their number, counting a three-phase customer as three. It's never under 0.1 V or 0.1 A.
+- Since the voltage limits come first, a plan may raise the imbalance or the losses to reduce the
+  excess.
+- A voltage that's exactly on a limit is inside it. Each phase of a three-phase customer is judged
+  on its own.
+- A sweep gets 500 passes to settle. If the feeder as it stands fails that or the power check at any
+  time of day, there's no report. A move that fails either is never suggested.
+- Every phase reaches the source's own pole, and a customer may be there.
+- A file needs a customer. Its numbers have to be in these ranges, which keep the arithmetic from
+  overflowing: 1 to a million volts, 0 to a million ohms, a length from a millionth to a billion, a
+  power factor from 0.01 to 1, and up to a billion kW either way.
