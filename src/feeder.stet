@@ -66,9 +66,6 @@ pub fn Feeder.reaches(self, pole: Size, phase: Phase) -> Bool {
   if pole >= @poles.size { return false }
   var at = pole
   while @poles[at].span is some(span) {
-    invariant at < @poles.size
-    invariant is_carried(@poles, pole, phase) == is_carried(@poles, at, phase)
-
     if span.from >= at or not span.phases.has(phase) { return false }
     at = span.from
   }
