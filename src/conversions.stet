@@ -8,8 +8,20 @@ const tolerance = 1e-12
 
 pub type ConversionError = python_failed(Text) | wrong_answer
 
+// What it means for a conversion to be right. This shares no code and no constant with
+// `is_same_phasor`, so that a slip in either one fails the proof.
+pub spec fn agree(polar: Polar, rectangular: Complex) -> Bool {
+  allowed = 1e-12 * polar.magnitude + F64.smallest_normal()
+  0.0 <= polar.magnitude < F64.infinity()
+    and -pi <= polar.radians <= pi
+    and -allowed <= rectangular.re - polar.magnitude * polar.radians.cos() <= allowed
+    and -allowed <= rectangular.im - polar.magnitude * polar.radians.sin() <= allowed
+}
+
 // The angle has to be within half a turn, so that a phasor has one polar form that can be shown.
 fn is_same_phasor(polar: Polar, rectangular: Complex) -> Bool {
+  claim result == agree(polar, rectangular)
+
   if not (polar.magnitude.is_finite() and polar.magnitude >= 0.0 and polar.radians.abs() <= pi) {
     return false
   }
@@ -19,9 +31,8 @@ fn is_same_phasor(polar: Polar, rectangular: Complex) -> Bool {
     and rectangular.im.is_near(polar.magnitude * polar.radians.sin(), allowed)
 }
 
-spec fn all_agree(polar: [Polar], rectangular: [Complex]) -> Bool {
-  polar.size == rectangular.size
-    and every at in 0..polar.size { is_same_phasor(polar[at], rectangular[at]) }
+pub spec fn all_agree(polar: [Polar], rectangular: [Complex]) -> Bool {
+  polar.size == rectangular.size and every at in 0..polar.size { agree(polar[at], rectangular[at]) }
 }
 
 fn check_agreement(polar: [Polar], rectangular: [Complex]) {

@@ -40,6 +40,23 @@ test "a wrong polar form is refused" {
   expect to_polar([three_four]) fails :wrong_answer
 }
 
+// The check uses sine and cosine. This goes the other way, by a length and an arctangent.
+test "the check allows a trillionth, in any direction and at any scale" (re: i16, im: i16) {
+  exact = Complex { re: F64(re) + 0.5, im: F64(im) + 0.5 } * each(1e-9, 1.0, 1e12)
+  polar = Polar { magnitude: exact.re.hypot(exact.im), radians: exact.im.atan2(exact.re) }
+  (right, up) = each((1.0, 0.0), (-1.0, 0.0), (0.0, 1.0), (0.0, -1.0))
+  trillionth = Complex { re: right, im: up } * (polar.magnitude * 1e-12)
+  expect is_same_phasor(polar, exact + trillionth * 0.99)
+  expect not is_same_phasor(polar, exact + trillionth * 1.01)
+}
+
+test "one wrong answer among right ones is refused, wherever it is" {
+  var answers = List.filled(3, three_four)
+  answers[each(0..3)] = three_four.conjugate()
+  Cmath.rect.answer_next(answers)
+  expect to_rectangular([five, five, five]) fails :wrong_answer
+}
+
 test "too few or too many answers are refused" {
   Cmath.polar.answer_next(List.filled(each(0, 2), five))
   expect to_polar([three_four]) fails :wrong_answer
@@ -48,4 +65,5 @@ test "too few or too many answers are refused" {
 test "an exception in Python is passed on" {
   huge = Complex { re: F64.max_value(), im: F64.max_value() }
   expect to_polar([huge]) fails :python_failed(_)
+  expect to_rectangular([Polar { ..five, radians: F64.infinity() }]) fails :python_failed(_)
 }

@@ -8,8 +8,12 @@ import ./circuit { Circuit }
 import ./conversions { ConversionError }
 import ./estimate { Unsolved }
 import ./feeder_file { Mistake }
+import ./python_cmath { Cmath }
 import ./report
 import ./search
+
+// Python is only ever asked by the two functions that check its answers.
+claim never uses Cmath except [conversions.to_rectangular, conversions.to_polar]
 
 // Suggests the few service changes that would best balance a three-phase feeder.
 data Options {
