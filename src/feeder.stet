@@ -31,7 +31,6 @@ pub data Limits { low: F64, high: F64 } where low < high
 
 pub fn Limits.has(self, volts: F64) -> Bool { @low <= volts <= @high }
 
-// Each pole comes after the one that feeds it, so the source is first.
 pub type Feeder {
   pub readonly source_volts: F64,
   pub readonly limits: Limits,
@@ -39,6 +38,14 @@ pub type Feeder {
   pub readonly poles: List<Pole>,
   pub readonly taps: List<Tap> = [],
 }
+  // The source is first, and each other pole comes after the one that feeds it.
+  claim @poles.size > 0 and @poles[0].span is none
+  claim every at in 1..@poles.size { @poles[at].span is some(span) and span.from < at }
+  // Everyone starts on a phase that reaches their pole, and has a load at each time.
+  claim every tap in @taps {
+    tap.pole < @poles.size and is_carried(@poles, tap.pole, tap.phase)
+  }
+  claim every tap in @taps { tap.kilowatts.size == @times.size }
 
 pub type WiringError = phase_missing(Phase) | wrong_load_count
 
@@ -60,6 +67,14 @@ pub spec fn is_carried(poles: [Pole], pole: Int, phase: Phase) -> Bool {
   span.from < pole and span.phases.has(phase) and is_carried(poles, span.from, phase)
 }
 
+proof fn extending_keeps_phases(poles: [Pole], added: Pole, pole: Int, phase: Phase) {
+  require is_carried(poles, pole, phase)
+  claim is_carried(poles + [added], pole, phase)
+  decreases max(pole, 0)
+
+  if poles[pole].span is some(span) { extending_keeps_phases(poles, added, span.from, phase) }
+}
+
 pub fn Feeder.reaches(self, pole: Size, phase: Phase) -> Bool {
   claim result == is_carried(@poles, pole, phase)
 
@@ -74,6 +89,8 @@ pub fn Feeder.reaches(self, pole: Size, phase: Phase) -> Bool {
 }
 
 fn Feeder.check_reach(self, pole: Size, phases: [Phase]) {
+  claim succeeds == every phase in phases { is_carried(@poles, pole, phase) }
+
   for phase in phases {
     if not @reaches(pole, phase) { fail WiringError.phase_missing(phase) }
   }
@@ -83,7 +100,18 @@ pub fn Feeder.add_pole(edit self, name: Str, take span: Span) {
   require span.from < @poles.size
 
   @check_reach(span.from, span.phases)
-  @poles.push(Pole { name, span })
+  added = Pole { name, span }
+  prove every tap in @taps { is_carried(@poles + [added], tap.pole, tap.phase) } by {
+    extending_keeps_phases(@poles, added, tap.pole, tap.phase)
+  }
+
+  @poles.push(added)
+}
+
+spec fn has_its_share(tap: Tap, power_factor: F64, kilowatts: [F64]) -> Bool {
+  sharers = if tap.is_single_phase { 1.0 } else { 3.0 }
+  identical(tap.power_factor, power_factor)
+    and identical(tap.kilowatts, kilowatts.map(total => total / sharers))
 }
 
 pub fn Feeder.add_customer(
@@ -95,10 +123,33 @@ pub fn Feeder.add_customer(
   kilowatts: [F64],
 ) {
   require pole < @poles.size, phases.size == 1 or phases == Phase.all
+  claim succeeds
+    == (kilowatts.size == @times.size and every phase in phases { is_carried(@poles, pole, phase) })
+  claim identical(self, Feeder { ..old self, taps: @taps })
+  claim @taps.size == (old @taps).size + if succeeds { phases.size } else { 0 }
+  claim every at, tap in old @taps { identical(@taps[at], tap) }
+
+  claim every at, tap in @taps[(old @taps).size..] {
+    tap.customer == name and tap.pole == pole and tap.phase == phases[at]
+  }
+
+  // A three-phase customer is never marked as one who can move.
+  claim every tap in @taps[(old @taps).size..] {
+    tap.is_single_phase == (phases != Phase.all) and has_its_share(tap, power_factor, kilowatts)
+  }
 
   @check_reach(pole, phases)
   if kilowatts.size != @times.size { fail WiringError.wrong_load_count }
-  for phase in phases {
+  for done, phase in phases {
+    invariant @taps.size == (old @taps).size + done
+    invariant every at in (old @taps).size..@taps.size {
+      @taps[at].customer == name
+        and @taps[at].pole == pole
+        and @taps[at].phase == phases[at - (old @taps).size]
+        and @taps[at].is_single_phase == (phases.size == 1)
+        and has_its_share(@taps[at], power_factor, kilowatts)
+    }
+
     @taps.push(Tap {
       customer: name,
       pole,
