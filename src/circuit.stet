@@ -1,5 +1,5 @@
 // A feeder with its source voltages and loads turned into phasors, ready to be swept many times.
-import ./conversions
+import ./conversions { agree }
 import ./feeder { Feeder, Phase }
 import ./phasor { Complex, Polar }
 
@@ -10,7 +10,24 @@ pub type Circuit {
   pub readonly feeder: Feeder,
   pub readonly source_volts: PerPhase,
   pub readonly demand: List<List<Complex>>,  // in volt-amperes, for each time and then each tap
+  per_kilowatt: ProofOnly<List<Complex>>,
 }
+  // The source has the voltage that was entered, with B a third of a turn behind A, and C ahead.
+  claim every phase, degrees in [0.0, -120.0, 120.0] {
+    polar = Polar { magnitude: @feeder.source_volts, radians: degrees.to_radians() }
+    agree(polar, @source_volts[phase])
+  }
+  // Each tap draws the kilowatts that were entered for that time, at its own lagging power factor.
+  claim @per_kilowatt.size == @feeder.taps.size and every at, tap in @feeder.taps {
+    polar = Polar { magnitude: 1000.0 / tap.power_factor, radians: tap.power_factor.acos() }
+    agree(polar, @per_kilowatt[at])
+  }
+  claim @demand.size == @feeder.times.size
+  claim every time, powers in @demand {
+    powers.size == @feeder.taps.size and every at, tap in @feeder.taps {
+      identical(powers[at], @per_kilowatt[at] * tap.kilowatts[time])
+    }
+  }
 
 pub fn Circuit.new(take feeder: Feeder) -> Circuit {
   claim if succeeds { identical(result.feeder, old feeder) }
@@ -30,7 +47,12 @@ pub fn Circuit.new(take feeder: Feeder) -> Circuit {
     List.filled_by(feeder.taps.size, tap => per_kilowatt[tap] * feeder.taps[tap].kilowatts[time])
   })
 
-  Circuit { feeder, source_volts: [source[0], source[1], source[2]], demand }
+  Circuit {
+    feeder,
+    source_volts: [source[0], source[1], source[2]],
+    demand,
+    per_kilowatt: proof_only(per_kilowatt),
+  }
 }
 
 // The phase of each tap before any move.
