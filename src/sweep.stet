@@ -1,6 +1,7 @@
 // The backward/forward sweep for one time of day, and the checks that its result has to pass.
 import ./circuit { Circuit, PerPhase }
 import ./feeder { Phase, Pole }
+import ./laws { Problem }
 import ./phasor { Complex, zero }
 
 // A sweep has settled when no voltage moved by more than this share of the source's.
@@ -30,21 +31,49 @@ pub data Phasors {
 }
 
 // The result of a sweep. It can't be made unless it passed both checks.
-pub type Flow { pub readonly phasors: Phasors, pub readonly accounts: Accounts, last_change: F64 }
+pub type Flow {
+  pub readonly phasors: Phasors,
+  pub readonly accounts: Accounts,
+  pub readonly problem: ProofOnly<Problem>,
+  last_change: F64,
+}
+  claim @problem.time < @problem.circuit.demand.size
+  claim @phasors.is_sized_for(@problem.circuit)
   claim @last_change <= settling_tolerance
-  claim (@accounts.source - @accounts.loads - @accounts.losses).magnitude()
-    <= power_tolerance * (@accounts.load_size + 1.0)
+  // The accounts are those of these voltages and currents, and of the loads that were entered.
+  claim @accounts.are_for(@phasors, @problem.circuit, @problem.time)
+  claim @accounts.add_up()
+
+spec fn Phasors.is_sized_for(self, circuit: Circuit) -> Bool {
+  @volts.size == circuit.feeder.poles.size and @amps.size == circuit.feeder.poles.size
+}
+
+spec fn Accounts.are_for(self, phasors: Phasors, circuit: Circuit, time: Size) -> Bool {
+  poles = circuit.feeder.poles
+  time < circuit.demand.size
+    and phasors.is_sized_for(circuit)
+    and identical(@source, laws.power_at(circuit.source_volts, phasors.amps[0]))
+    and identical(@loads, laws.total(circuit.demand[time]))
+    and identical(@load_size, laws.total_size(circuit.demand[time]))
+    and identical(@losses, laws.losses(poles, phasors.amps, poles.size))
+}
+
+// The tolerance is README.md's, written out so that loosening the code's doesn't loosen the claim.
+spec fn Accounts.add_up(self) -> Bool {
+  gap = @source - @loads - @losses
+  gap.re.hypot(gap.im) <= 1e-6 * (@load_size + 1.0)
+}
 
 pub type SweepError = not_settled | power_mismatch
 
-fn Flow.checked(take phasors: Phasors, accounts: Accounts, last_change: F64) -> Flow {
+fn check_result(accounts: Accounts, last_change: F64) {
+  claim succeeds == (last_change <= 1e-9 and accounts.add_up())
+
   // Each test is written so that a NaN fails it.
   if not (last_change <= settling_tolerance) { fail SweepError.not_settled }
   if not (accounts.mismatch() <= power_tolerance * (accounts.load_size + 1.0)) {
     fail SweepError.power_mismatch
   }
-
-  Flow { phasors, accounts, last_change }
 }
 
 pub fn neutral_amps(amps: PerPhase) -> Complex { amps[0] + amps[1] + amps[2] }
@@ -85,17 +114,25 @@ fn Phasors.sweep_out(edit self, poles: [Pole]) -> F64 {
 // The loads are the ones that were entered, so the accounts balance only if the currents really
 // deliver them at the final voltages.
 fn Phasors.accounts(self, circuit: Circuit, time: Size) -> Accounts {
+  proved require time < circuit.demand.size, @is_sized_for(circuit)
+  claim result.are_for(self, circuit, time)
+
   var accounts = Accounts { source: zero, loads: zero, losses: zero, load_size: 0.0 }
   for phase, volts in circuit.source_volts {
     accounts.source += volts * @amps[0][phase].conjugate()
   }
 
-  for power in circuit.demand[time] {
+  for at, power in circuit.demand[time] {
+    invariant identical(accounts.loads, laws.total(circuit.demand[time][..at]))
+    invariant identical(accounts.load_size, laws.total_size(circuit.demand[time][..at]))
+
     accounts.loads += power
     accounts.load_size += power.magnitude()
   }
 
   for at, pole in circuit.feeder.poles {
+    invariant identical(accounts.losses, laws.losses(circuit.feeder.poles, @amps, at))
+
     span = pole.span else continue
     in_phases = span.wire.phase_ohms * @amps[at].sum(amps => amps.magnitude_squared())
     in_neutral = span.wire.neutral_ohms * neutral_amps(@amps[at]).magnitude_squared()
@@ -109,6 +146,7 @@ fn Phasors.accounts(self, circuit: Circuit, time: Size) -> Accounts {
 // starts from the source's voltages, so the result doesn't depend on the moves that led here.
 pub fn solve(circuit: Circuit, time: Size, phases: [Phase]) -> Flow {
   require time < circuit.demand.size, phases.size == circuit.feeder.taps.size
+  claim if succeeds { identical(result.problem, Problem { circuit, time, phases }) }
 
   poles = circuit.feeder.poles
   var phasors = Phasors {
@@ -124,5 +162,11 @@ pub fn solve(circuit: Circuit, time: Size, phases: [Phase]) -> Flow {
   }
 
   accounts = phasors.accounts(circuit, time)
-  Flow.checked(phasors, accounts, change)
+  check_result(accounts, change)
+  Flow {
+    phasors,
+    accounts,
+    problem: proof_only(Problem { circuit, time, phases }),
+    last_change: change,
+  }
 }

@@ -45,12 +45,20 @@ test "a load that the line can't deliver gives no result" {
 
 test "the check refuses a sweep that's still moving, or whose power doesn't add up" {
   flow = solve_one_span(["farm end A 1 4.2"])
-  expect Flow.checked(flow.phasors, flow.accounts, each(2e-9, F64.nan())) fails :not_settled
+  expect check_result(flow.accounts, each(2e-9, F64.nan())) fails :not_settled
 
   // The tolerance here is 0.0042 VA.
   stray = each(Complex { re: 0.005, im: 0.0 }, Complex { re: 0.0, im: -0.005 }, zero * F64.nan())
   accounts = Accounts { ..flow.accounts, losses: flow.accounts.losses + stray }
-  expect Flow.checked(flow.phasors, accounts, 0.0) fails :power_mismatch
+  expect check_result(accounts, 0.0) fails :power_mismatch
+}
+
+test "currents that don't deliver the loads fail the power check" {
+  circuit = circuit_of(one_span("216 253", "noon", ["farm end A 1 4.2"]))
+  var phasors = solve(circuit, 0, [:a]).phasors
+  check_result(phasors.accounts(circuit, 0), 0.0)
+  phasors.amps[each(0, 1)][each(0..3)].re += 0.1
+  expect check_result(phasors.accounts(circuit, 0), 0.0) fails :power_mismatch
 }
 
 test "each pole passes on the current that its own loads don't use" (drawn: DrawnFeeder) {
