@@ -1,6 +1,6 @@
 // The backward/forward sweep for one time of day, and the checks that its result has to pass.
 import ./circuit { Circuit, PerPhase }
-import ./feeder { Phase, Pole }
+import ./feeder { Feeder, Phase }
 import ./laws { Problem }
 import ./phasor { Complex, zero }
 
@@ -36,10 +36,16 @@ pub type Flow {
   pub readonly accounts: Accounts,
   pub readonly problem: ProofOnly<Problem>,
   last_change: F64,
+  earlier_volts: ProofOnly<List<PerPhase>>,  // before the last pass
 }
   claim @problem.time < @problem.circuit.demand.size
   claim @phasors.is_sized_for(@problem.circuit)
   claim @last_change <= settling_tolerance
+  // The currents are what the loads drew before the last pass, and the voltages are what those
+  // currents leave of the source's.
+  claim laws.currents_add_up(@problem, @earlier_volts, @phasors.amps)
+  claim identical(@phasors.volts[0], @problem.circuit.source_volts)
+  claim laws.drops_add_up(@problem.circuit.feeder.poles, @phasors.volts, @phasors.amps)
   // The accounts are those of these voltages and currents, and of the loads that were entered.
   claim @accounts.are_for(@phasors, @problem.circuit, @problem.time)
   claim @accounts.add_up()
@@ -80,24 +86,70 @@ pub fn neutral_amps(amps: PerPhase) -> Complex { amps[0] + amps[1] + amps[2] }
 
 // Finds each tap's current at the present voltages, and adds the currents up toward the source.
 fn Phasors.sweep_back(edit self, circuit: Circuit, time: Size, phases: [Phase]) {
+  proved require time < circuit.demand.size, phases.size == circuit.feeder.taps.size
+  proved require @is_sized_for(circuit)
+  spec problem = Problem { circuit, time, phases }
+  claim laws.currents_add_up(problem, @volts, @amps)
+  claim identical(@volts, old @volts)
+
   for edit amps in @amps { amps = [zero; 3] }
   for tap, power in circuit.demand[time] {
+    invariant every pole in 0..@amps.size {
+      every phase in 0..3 {
+        identical(@amps[pole][phase], laws.drawn(problem, @volts[pole][phase], pole, phase, tap))
+      }
+    }
+
     pole = circuit.feeder.taps[tap].pole
     phase = Int(phases[tap])
     volts = @volts[pole][phase]
     @amps[pole][phase] += power.conjugate() * volts * (1.0 / volts.magnitude_squared())
   }
 
+  spec own = @amps
+  spec poles = circuit.feeder.poles
   for at, pole in reverse circuit.feeder.poles {
+    invariant @amps.size == poles.size
+    invariant every near in 0..poles.size {
+      every phase in 0..3 {
+        identical(
+          @amps[near][phase],
+          laws.with_branches(own[near][phase], poles, @amps, near, phase, at),
+        )
+      }
+    }
+
     span = pole.span else continue
+    spec before = @amps
     for phase in 0..3 { @amps[span.from][phase] += @amps[at][phase] }
+    prove every near in 0..poles.size {
+      every phase in 0..3 {
+        identical(
+          laws.with_branches(own[near][phase], poles, @amps, near, phase, at),
+          laws.with_branches(own[near][phase], poles, before, near, phase, at),
+        )
+      }
+    } by {
+      laws.only_later_poles_count(own[near][phase], poles, @amps, before, near, phase, at)
+    }
   }
 }
 
 // Subtracts each span's drop, from the source outward. Returns the largest change, in volts.
-fn Phasors.sweep_out(edit self, poles: [Pole]) -> F64 {
+fn Phasors.sweep_out(edit self, feeder: Feeder) -> F64 {
+  proved require @volts.size == feeder.poles.size, @amps.size == feeder.poles.size
+  claim laws.drops_add_up(feeder.poles, @volts, @amps)
+  claim identical(@amps, old @amps) and identical(@volts[0], (old @volts)[0])
+
   var largest_squared = 0.0
-  for at, pole in poles {
+  for at, pole in feeder.poles {
+    invariant @volts.size == feeder.poles.size and identical(@volts[0], (old @volts)[0])
+    invariant every done in 0..at {
+      if feeder.poles[done].span is some(span) {
+        laws.follows_ohms_law(span, @volts[span.from], @volts[done], @amps[done])
+      }
+    }
+
     span = pole.span else continue
     neutral_drop = span.wire.neutral_ohms * neutral_amps(@amps[at])
     for phase in 0..3 {
@@ -155,9 +207,14 @@ pub fn solve(circuit: Circuit, time: Size, phases: [Phase]) -> Flow {
   }
 
   var change = F64.infinity()
+  spec var earlier_volts = phasors.volts
   for _ in 0..max_sweeps {
+    invariant phasors.is_sized_for(circuit) and identical(phasors.volts[0], circuit.source_volts)
+    invariant not (change <= settling_tolerance)
+
+    spec earlier_volts = phasors.volts
     phasors.sweep_back(circuit, time, phases)
-    change = phasors.sweep_out(poles) / circuit.feeder.source_volts
+    change = phasors.sweep_out(circuit.feeder) / circuit.feeder.source_volts
     if change <= settling_tolerance { break }
   }
 
@@ -168,5 +225,6 @@ pub fn solve(circuit: Circuit, time: Size, phases: [Phase]) -> Flow {
     accounts,
     problem: proof_only(Problem { circuit, time, phases }),
     last_change: change,
+    earlier_volts: proof_only(earlier_volts),
   }
 }
