@@ -38,6 +38,7 @@ pub type Feeder {
   pub readonly poles: List<Pole>,
   pub readonly taps: List<Tap> = [],
 }
+  claim @source_volts > 0.0
   // The source is first, and each other pole comes after the one that feeds it.
   claim @poles.size > 0 and @poles[0].span is none
   claim every at in 1..@poles.size { @poles[at].span is some(span) and span.from < at }
@@ -55,6 +56,8 @@ pub fn Feeder.new(
   limits: Limits,
   take times: List<Text>,
 ) -> Feeder {
+  require source_volts > 0.0
+
   Feeder { source_volts, limits, times, poles: [Pole { name: source, span: none }] }
 }
 

@@ -72,6 +72,20 @@ pub spec fn drops_add_up(poles: [Pole], volts: [PerPhase], amps: [PerPhase]) -> 
   }
 }
 
+pub spec fn distance_squared(one: Complex, other: Complex) -> F64 {
+  (one.re - other.re) * (one.re - other.re) + (one.im - other.im) * (one.im - other.im)
+}
+
+// No voltage along the line moved by more than a billionth of the source's. That's README.md's
+// tolerance, written out so that loosening the code's doesn't loosen the claim.
+pub spec fn has_settled(source_volts: F64, before: [PerPhase], after: [PerPhase]) -> Bool {
+  before.size == after.size and every pole in 1..after.size {
+    every phase in 0..3 {
+      distance_squared(after[pole][phase], before[pole][phase]).sqrt() / source_volts <= 1e-9
+    }
+  }
+}
+
 // The power that flows past a pole, given its voltages and its currents.
 pub spec fn power_at(volts: PerPhase, amps: PerPhase) -> Complex {
   zero

@@ -35,16 +35,18 @@ pub type Flow {
   pub readonly phasors: Phasors,
   pub readonly accounts: Accounts,
   pub readonly problem: ProofOnly<Problem>,
-  last_change: F64,
   earlier_volts: ProofOnly<List<PerPhase>>,  // before the last pass
 }
   claim @problem.time < @problem.circuit.demand.size
+  claim @problem.phases.size == @problem.circuit.feeder.taps.size
   claim @phasors.is_sized_for(@problem.circuit)
-  claim @last_change <= settling_tolerance
+  // The source is steady, and the last pass hardly changed any other voltage.
+  claim identical(@phasors.volts[0], @problem.circuit.source_volts)
+  claim @earlier_volts.size > 0 and identical(@earlier_volts[0], @problem.circuit.source_volts)
+  claim laws.has_settled(@problem.circuit.feeder.source_volts, @earlier_volts, @phasors.volts)
   // The currents are what the loads drew before the last pass, and the voltages are what those
   // currents leave of the source's.
   claim laws.currents_add_up(@problem, @earlier_volts, @phasors.amps)
-  claim identical(@phasors.volts[0], @problem.circuit.source_volts)
   claim laws.drops_add_up(@problem.circuit.feeder.poles, @phasors.volts, @phasors.amps)
   // The accounts are those of these voltages and currents, and of the loads that were entered.
   claim @accounts.are_for(@phasors, @problem.circuit, @problem.time)
@@ -135,11 +137,13 @@ fn Phasors.sweep_back(edit self, circuit: Circuit, time: Size, phases: [Phase]) 
   }
 }
 
-// Subtracts each span's drop, from the source outward. Returns the largest change, in volts.
+// Subtracts each span's drop, from the source outward. Returns the largest change, as a share of
+// the source's voltage.
 fn Phasors.sweep_out(edit self, feeder: Feeder) -> F64 {
   proved require @volts.size == feeder.poles.size, @amps.size == feeder.poles.size
   claim laws.drops_add_up(feeder.poles, @volts, @amps)
   claim identical(@amps, old @amps) and identical(@volts[0], (old @volts)[0])
+  claim if result <= 1e-9 { laws.has_settled(feeder.source_volts, old @volts, @volts) }
 
   var largest_squared = 0.0
   for at, pole in feeder.poles {
@@ -147,6 +151,15 @@ fn Phasors.sweep_out(edit self, feeder: Feeder) -> F64 {
     invariant every done in 0..at {
       if feeder.poles[done].span is some(span) {
         laws.follows_ohms_law(span, @volts[span.from], @volts[done], @amps[done])
+      }
+    }
+
+    invariant every later in at..@volts.size { identical(@volts[later], (old @volts)[later]) }
+    invariant largest_squared.is_nan() or every done in 1..at {
+      every phase in 0..3 {
+        0.0
+          <= laws.distance_squared(@volts[done][phase], (old @volts)[done][phase])
+          <= largest_squared
       }
     }
 
@@ -160,7 +173,7 @@ fn Phasors.sweep_out(edit self, feeder: Feeder) -> F64 {
     }
   }
 
-  largest_squared.sqrt()
+  largest_squared.sqrt() / feeder.source_volts
 }
 
 // The loads are the ones that were entered, so the accounts balance only if the currents really
@@ -214,7 +227,7 @@ pub fn solve(circuit: Circuit, time: Size, phases: [Phase]) -> Flow {
 
     spec earlier_volts = phasors.volts
     phasors.sweep_back(circuit, time, phases)
-    change = phasors.sweep_out(circuit.feeder) / circuit.feeder.source_volts
+    change = phasors.sweep_out(circuit.feeder)
     if change <= settling_tolerance { break }
   }
 
@@ -224,7 +237,6 @@ pub fn solve(circuit: Circuit, time: Size, phases: [Phase]) -> Flow {
     phasors,
     accounts,
     problem: proof_only(Problem { circuit, time, phases }),
-    last_change: change,
     earlier_volts: proof_only(earlier_volts),
   }
 }

@@ -43,6 +43,12 @@ test "a load that the line can't deliver gives no result" {
   expect solve_one_span(["farm end A 1 {each(13.3, 52.9, 1e9)}"]) fails :not_settled
 }
 
+test "a sweep gets 500 passes" {
+  // So close to collapse, the first load takes 493 passes to settle and the second takes 503.
+  expect solve_one_span(["farm end A 1 13.2228"]) succeeds
+  expect solve_one_span(["farm end A 1 13.2229"]) fails :not_settled
+}
+
 test "the check refuses a sweep that's still moving, or whose power doesn't add up" {
   flow = solve_one_span(["farm end A 1 4.2"])
   expect check_result(flow.accounts, each(2e-9, F64.nan())) fails :not_settled
