@@ -1,6 +1,7 @@
 // The feeder through the whole day, for one arrangement of its services.
 import ./circuit { Circuit }
 import ./feeder { Limits, Phase }
+import ./laws { Problem }
 import ./sweep { Flow, SweepError }
 
 pub type Estimate {
@@ -9,18 +10,58 @@ pub type Estimate {
   // The voltage of every tap at the first time, then at the second, and so on. They're rounded to
   // the millivolt, so that what's left of a sweep's error isn't mistaken for a change.
   pub readonly readings: List<F64>,
+  pub readonly circuit: ProofOnly<Circuit>,
+}
+  // Each time of day has its own sweep, of this circuit with these phases.
+  claim @phases.size == @circuit.feeder.taps.size and @flows.size == @circuit.feeder.times.size
+  claim every time, flow in @flows {
+    identical(flow.problem, Problem { circuit: @circuit, time, phases: @phases })
+  }
+  // Every tap has a reading at every time, and there are no others.
+  claim @readings.size == @flows.size * @phases.size
+  claim every time, flow in @flows {
+    every tap in 0..@phases.size {
+      identical(@readings[time * @phases.size + tap], volts_of(flow, tap))
+    }
+  }
+
+// What a customer gets: the voltage at their own pole, on the phase that they have in this sweep.
+pub spec fn volts_of(flow: Flow, tap: Int) -> F64 {
+  taps = flow.problem.circuit.feeder.taps
+  if not 0 <= tap < taps.size { return F64.nan() }
+  volts = flow.phasors.volts[taps[tap].pole][Int(flow.problem.phases[tap])]
+  volts.re.hypot(volts.im).round_to(3)
 }
 
 pub data Unsolved { time: Text, reason: SweepError }
 
 pub fn Estimate.new(circuit: Circuit, phases: [Phase]) -> Estimate {
   require phases.size == circuit.feeder.taps.size
-  claim if succeeds { result.phases == phases }
+  claim if succeeds {
+    result.phases == phases and identical(result.circuit, circuit)
+  }
 
   var flows = List<Flow>(), readings = List<F64>()
   for time, name in circuit.feeder.times {
+    invariant flows.size == time and readings.size == time * phases.size
+    invariant every done, flow in flows {
+      identical(flow.problem, Problem { circuit, time: done, phases })
+    }
+
+    invariant every done, flow in flows {
+      every tap in 0..phases.size {
+        identical(readings[done * phases.size + tap], volts_of(flow, tap))
+      }
+    }
+
     flow = sweep.solve(circuit, time, phases) catch reason { fail Unsolved { time: name, reason } }
+    spec before = readings
     for at, tap in circuit.feeder.taps {
+      invariant readings.size == before.size + at and identical(readings[..before.size], before)
+      invariant every done in 0..at {
+        identical(readings[before.size + done], volts_of(flow, done))
+      }
+
       volts = flow.phasors.volts[tap.pole][Int(phases[at])]
       readings.push(volts.magnitude().round_to(3))
     }
@@ -28,10 +69,15 @@ pub fn Estimate.new(circuit: Circuit, phases: [Phase]) -> Estimate {
     flows.push(flow)
   }
 
-  Estimate { phases: copy phases, flows, readings }
+  Estimate { phases: copy phases, flows, readings, circuit: proof_only(circuit) }
 }
 
-pub fn Estimate.volts(self, time: Size, tap: Size) -> F64 { @readings[time * @phases.size + tap] }
+pub fn Estimate.volts(self, time: Size, tap: Size) -> F64 {
+  require time < @flows.size, tap < @phases.size
+  claim identical(result, volts_of(@flows[time], tap))
+
+  @readings[time * @phases.size + tap]
+}
 
 // How far each reading is outside the limits, added up, in volts.
 pub fn Estimate.excess(self, limits: Limits) -> F64 {
