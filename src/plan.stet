@@ -1,7 +1,8 @@
 // A plan that's safe to stop anywhere. The search only proposes moves, and this module decides.
 import ./circuit { Circuit }
-import ./estimate { Estimate }
+import ./estimate { Estimate, volts_of }
 import ./feeder { Feeder, Limits, Phase, is_carried }
+import ./laws { Problem }
 
 pub data Move { tap: Size, to: Phase }
 
@@ -14,12 +15,15 @@ pub type Plan {
   claim @stages.size == @moves.size + 1
   // Only a single-phase service moves, and only to a phase that reaches its pole.
   claim every move in @moves { is_possible(@circuit.feeder, move) }
+  // So wherever he stops, everyone's phase is there, and no three-phase service has changed.
+  claim every stage in @stages { is_wired(@circuit.feeder, stage.phases) }
   // Each stage has the moves so far, and no other change.
   claim @stages[0].phases == @circuit.feeder.taps.map(tap => tap.phase)
   claim every at in 0..@moves.size {
     follows(@stages[at].phases, @moves[at], @stages[at + 1].phases)
   }
   // Each stage's figures are the ones that the sweeps give for its phases.
+  claim every stage in @stages { identical(stage.circuit, @circuit) }
   claim every stage in @stages { is_estimate_of(@circuit, stage) }
   // Wherever he stops, nobody has been pushed out, or further out, since any earlier stage.
   claim every later in 0..@stages.size {
@@ -32,6 +36,13 @@ spec fn is_possible(feeder: Feeder, move: Move) -> Bool {
   move.tap < feeder.taps.size
     and feeder.taps[move.tap].is_single_phase
     and is_carried(feeder.poles, feeder.taps[move.tap].pole, move.to)
+}
+
+spec fn is_wired(feeder: Feeder, phases: [Phase]) -> Bool {
+  phases.size == feeder.taps.size and every at, tap in feeder.taps {
+    is_carried(feeder.poles, tap.pole, phases[at])
+      and (tap.is_single_phase or phases[at] == tap.phase)
+  }
 }
 
 spec fn follows(before: [Phase], move: Move, after: [Phase]) -> Bool {
@@ -67,6 +78,35 @@ pub proof fn inside_stays_inside(plan: Plan, earlier: Size, later: Size, reading
   }
 }
 
+// The same from a customer's side, with no mention of readings. Every customer has a voltage at
+// every stage and time, and no later stage takes it outside the limits, or further outside.
+pub proof fn no_customer_is_harmed(plan: Plan, earlier: Size, later: Size, time: Size, tap: Size) {
+  spec feeder = plan.circuit.feeder
+
+  require earlier < later <= plan.moves.size, time < feeder.times.size, tap < feeder.taps.size
+
+  spec was = volts_of(plan.stages[earlier].flows[time], tap)
+  spec now = volts_of(plan.stages[later].flows[time], tap)
+  claim identical(plan.stages[later].flows[time].problem, Problem {
+    circuit: plan.circuit,
+    time,
+    phases: plan.stages[later].phases,
+  })
+
+  claim if feeder.limits.low <= was <= feeder.limits.high {
+    feeder.limits.low <= now <= feeder.limits.high
+  }
+
+  claim if was < feeder.limits.low { was <= now <= feeder.limits.high }
+  claim if was > feeder.limits.high { feeder.limits.low <= now <= was }
+
+  spec reading = time * feeder.taps.size + tap
+  prove reading < plan.stages[earlier].readings.size
+  prove identical(was, plan.stages[earlier].readings[reading])
+  prove identical(now, plan.stages[later].readings[reading])
+  prove (now >= feeder.limits.low or now >= was) and (now <= feeder.limits.high or now <= was)
+}
+
 fn is_harmless(limits: Limits, before: [F64], after: [F64]) -> Bool {
   claim result == spares_everyone(limits, before, after)
 
@@ -88,8 +128,17 @@ pub fn try_move(circuit: Circuit, before: Estimate, move: Move) -> Estimate {
   claim if succeeds {
     is_possible(circuit.feeder, move)
       and follows(before.phases, move, result.phases)
+      and identical(result.circuit, circuit)
       and is_estimate_of(circuit, result)
       and spares_everyone(circuit.feeder.limits, before.readings, result.readings)
+  }
+
+  // A move that's possible and safe is never refused.
+  claim if is_possible(circuit.feeder, move)
+      and before.phases[move.tap] != move.to
+      and Estimate(circuit, before.phases.with_item_at(move.tap, move.to)) returns safe
+      and spares_everyone(circuit.feeder.limits, before.readings, safe.readings) {
+    succeeds
   }
 
   tap = circuit.feeder.taps[move.tap]
