@@ -17,7 +17,14 @@ const smallest_gain = 0.1
 // Lower is better, and the excess over the voltage limits comes first.
 data Score { excess: F64, imbalance: F64 }
 
-data Draft { moves: List<Move>, score: Score }
+type Draft { moves: List<Move>, score: Score }
+  claim moves_nobody_twice(@moves)
+
+spec fn moves_nobody_twice(moves: [Move]) -> Bool {
+  every later in 0..moves.size {
+    every earlier in 0..later { moves[earlier].tap != moves[later].tap }
+  }
+}
 
 fn score_of(circuit: Circuit, estimate: Estimate) -> Score {
   Score { excess: estimate.excess(circuit.feeder.limits), imbalance: estimate.imbalance(circuit) }
@@ -53,6 +60,8 @@ fn Draft.is_worth_more_than(self, shorter: Draft, needed: Score) -> Bool {
 
 // Every safe way to add a move to a draft. Nobody is moved twice.
 fn Draft.extensions(self, circuit: Circuit) -> List<Draft> {
+  claim every draft in result { draft.moves.size == @moves.size + 1 }
+
   before = Estimate(circuit, @phases(circuit)) catch _ { panic("a draft has been solved before") }
   var moves = List<Move>()
   for tap in 0..circuit.feeder.taps.size {
@@ -65,6 +74,9 @@ fn Draft.extensions(self, circuit: Circuit) -> List<Draft> {
 }
 
 fn Draft.extended(self, circuit: Circuit, before: Estimate, move: Move) -> Draft? {
+  proved require every made in @moves { made.tap != move.tap }
+  claim if result is some(draft) { draft.moves == @moves + [move] }
+
   after = try_move(circuit, before, move) catch _refusal { return none }
   Draft { moves: @moves + [move], score: score_of(circuit, after) }
 }
@@ -72,6 +84,10 @@ fn Draft.extended(self, circuit: Circuit, before: Estimate, move: Move) -> Draft
 // The same moves in another order score the same. The sort is stable, so the order that's kept is
 // the one that was best before its last move.
 fn best_distinct(circuit: Circuit, ranked: [Draft], width: Width) -> List<Draft> {
+  claim every kept in result {
+    any draft in ranked { draft.moves == kept.moves }
+  }
+
   var beam = List<Draft>(), seen = Set<List<Phase>>()
   for draft in ranked {
     if beam.size == width { break }
@@ -85,10 +101,14 @@ fn best_distinct(circuit: Circuit, ranked: [Draft], width: Width) -> List<Draft>
 }
 
 fn propose(circuit: Circuit, start: Score, max_moves: Size, width: Width) -> List<Move> {
+  claim result.size <= max_moves and moves_nobody_twice(result)
+
   needed = gain_needed(circuit, start)
   var best = Draft { moves: [], score: start }
   var beam: List<Draft> = [best]
-  for _ in 0..max_moves {
+  for length in 0..max_moves {
+    invariant best.moves.size <= length and every draft in beam { draft.moves.size == length }
+
     var ranked = beam.flat_map(draft => draft.extensions(circuit))
     if ranked.is_empty() { break }
     ranked.sort_by(draft => (draft.score.excess, draft.score.imbalance))
@@ -105,10 +125,16 @@ fn propose(circuit: Circuit, start: Score, max_moves: Size, width: Width) -> Lis
 // `width` is how many plans of each length are kept to build on.
 pub fn find_plan(take circuit: Circuit, max_moves: Size, width: Width) -> Plan {
   claim if succeeds { identical(result.circuit, old circuit) }
+  claim if succeeds {
+    result.moves.size <= max_moves and moves_nobody_twice(result.moves)
+  }
 
   var plan = Plan(circuit)
   start = score_of(plan.circuit, plan.stages[0])
-  for move in propose(plan.circuit, start, max_moves, width) {
+  moves = propose(plan.circuit, start, max_moves, width)
+  for at, move in moves {
+    invariant plan.moves == moves[..at]
+
     plan.add(move) catch _ { panic("the search only proposes moves that it has tried") }
   }
 
