@@ -68,6 +68,19 @@ test "with no moves allowed, the feeder is only estimated" {
   expect not Stdout.out.contains("After move")
 }
 
+test "someone who is too high at one time, on two of three phases, is named once" {
+  // The farm lifts the mill's other two phases to 235.16 V.
+  feeder = one_span("200 235", "dawn noon", ["farm end A 1 0 4.2", "mill end ABC 1 0 0"])
+  expect run_on(feeder, ["--moves", "0"]) == 0
+  expect Stdout.out.contains("STILL OUTSIDE 200 to 235 V: mill.\n")
+  expect Stdout.out.contains("HIGH 235.2                  1\n")
+}
+
+test "a missing line is reported with no number" {
+  expect run_on(one_span("216 253", "noon", [])) == 2
+  expect printed_only_error("even-out: there's no line `customer ")
+}
+
 test "a mistake in the file is reported with its line" {
   expect run_on(two_on_one_phase() + "span end tx A w 1") == 2
   expect printed_only_error("line 8: tx is already fed")

@@ -1,7 +1,7 @@
 // Writes a plan out for the electrician: the moves first, then the figures for each stage.
 import unicode { Align }
 import ./conversions
-import ./estimate { Estimate }
+import ./estimate { Estimate, volts_of }
 import ./feeder { Feeder, Limits, Phase }
 import ./phasor { Polar }
 import ./plan { Plan }
@@ -35,12 +35,46 @@ fn volts_text(volts: F64, limits: Limits) -> Text {
   "{side} {fixed(volts, if volts.is_near(limit, 0.1) { 3 } else { 1 })}"
 }
 
+spec fn is_ever_outside(stage: Estimate, tap: Int, limits: Limits) -> Bool {
+  any flow in stage.flows { not limits.low <= volts_of(flow, tap) <= limits.high }
+}
+
+fn is_outside(stage: Estimate, tap: Size, limits: Limits) -> Bool {
+  require tap < stage.phases.size
+  claim result == is_ever_outside(stage, tap, limits)
+
+  for time in 0..stage.flows.size {
+    if not limits.has(stage.volts(time, tap)) { return true }
+  }
+
+  false
+}
+
 fn customers_outside(feeder: Feeder, stage: Estimate) -> List<Text> {
+  proved require identical(stage.circuit.feeder, feeder)
+  claim every at, tap in feeder.taps {
+    if is_ever_outside(stage, at, feeder.limits) { result.has(tap.customer) }
+  }
+
+  claim every name in result {
+    any at, tap in feeder.taps {
+      tap.customer == name and is_ever_outside(stage, at, feeder.limits)
+    }
+  }
+
   var names = Set<Text>()
   for at, tap in feeder.taps {
-    for time in 0..feeder.times.size {
-      if not feeder.limits.has(stage.volts(time, at)) { names.add(tap.customer) }
+    invariant every done in 0..at {
+      if is_ever_outside(stage, done, feeder.limits) { names.has(feeder.taps[done].customer) }
     }
+
+    invariant every name in names {
+      any done in 0..at {
+        feeder.taps[done].customer == name and is_ever_outside(stage, done, feeder.limits)
+      }
+    }
+
+    if is_outside(stage, at, feeder.limits) { names.add(tap.customer) }
   }
 
   names.keys()
@@ -83,6 +117,11 @@ fn overview(plan: Plan) -> Text {
 }
 
 fn verdict(plan: Plan) -> Text {
+  // The all-clear is given exactly when nobody ends up outside the limits at any time.
+  claim result.starts_with("  Every customer") == every tap in 0..plan.circuit.feeder.taps.size {
+    not is_ever_outside(plan.stages[plan.moves.size], tap, plan.circuit.feeder.limits)
+  }
+
   limits = plan.circuit.feeder.limits
   outside = customers_outside(plan.circuit.feeder, plan.stages[plan.moves.size])
   range = "{limits.low} to {limits.high} V"
