@@ -2,8 +2,9 @@
 from dataclasses import dataclass
 
 SOURCE_VOLTS = 240
-PHASE_OHMS = complex(0.25, 0.27)
-NEUTRAL_OHMS = complex(0.4, 0.3)
+
+# The ohms per km of each wire's phase conductors, and of its neutral.
+WIRES = {"main": (0.25 + 0.27j, 0.4 + 0.3j), "spur": (0.6 + 0.31j, 0.7 + 0.33j)}
 
 
 @dataclass
@@ -11,6 +12,7 @@ class Span:
     start: int
     end: int
     phases: str
+    wire: str
     km: float
 
 
@@ -39,9 +41,10 @@ class Feeder:
             f"source p0 {SOURCE_VOLTS}",
             f"limits {self.low} {self.high}",
             "times " + " ".join(f"t{time}" for time in range(self.times)),
-            f"wire w {PHASE_OHMS.real} {PHASE_OHMS.imag} {NEUTRAL_OHMS.real} {NEUTRAL_OHMS.imag}",
         ]
-        lines += [f"span p{s.start} p{s.end} {s.phases} w {s.km}" for s in self.spans]
+        for name, (phase, neutral) in WIRES.items():
+            lines.append(f"wire {name} {phase.real} {phase.imag} {neutral.real} {neutral.imag}")
+        lines += [f"span p{s.start} p{s.end} {s.phases} {s.wire} {s.km}" for s in self.spans]
         for c in self.customers:
             loads = " ".join(map(str, c.kilowatts))
             lines.append(f"customer {c.name} p{c.pole} {c.phases} {c.power_factor} {loads}")
@@ -58,7 +61,8 @@ def invent(rng, poles, customers, times):
         phases = feeder.reaching(start)
         if end > trunk and len(phases) > 1 and rng.random() < 0.5:
             phases = phases.replace(rng.choice(phases), "")
-        feeder.spans.append(Span(start, end, phases, rng.uniform(0.3, 1.5) / poles))
+        wire = "main" if end <= trunk else "spur"
+        feeder.spans.append(Span(start, end, phases, wire, rng.uniform(0.3, 1.5) / poles))
     for number in range(customers):
         pole = rng.randrange(poles + 1)
         there = feeder.reaching(pole)

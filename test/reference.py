@@ -11,9 +11,10 @@ import random
 import re
 import subprocess
 import sys
+from dataclasses import dataclass
 
 sys.dont_write_bytecode = True
-from feeders import NEUTRAL_OHMS, PHASE_OHMS, SOURCE_VOLTS, invent
+from feeders import SOURCE_VOLTS, WIRES, invent
 
 SOURCE = {"N": 0} | {p: cmath.rect(SOURCE_VOLTS, -at * math.tau / 3) for at, p in enumerate("ABC")}
 MILLIVOLT = 0.001
@@ -30,11 +31,19 @@ def inverse(matrix):
     return [row[size:] for row in rows]
 
 
+@dataclass
+class Solution:
+    volts: list  # for each row of the customer table
+    kilowatts: list  # from the source, to the loads, and lost
+    source_amps: list  # in A, B, C and the neutral
+    neutral_amps: dict  # the size of the current in the span that ends at each pole
+
+
 class Network:
     def __init__(self, feeder):
         self.feeder = feeder
         self.wires = [
-            ((span.start, wire), (span.end, wire), span.km * (NEUTRAL_OHMS if wire == "N" else PHASE_OHMS))
+            ((span.start, wire), (span.end, wire), span.km * WIRES[span.wire][wire == "N"])
             for span in feeder.spans
             for wire in span.phases + "N"
         ]
@@ -47,7 +56,6 @@ class Network:
         self.impedance = inverse([[admittance[a, b] for b in self.nodes] for a in self.nodes])
 
     def solve(self, phases, time):
-        """Returns the voltage for each row of the customer table, and the losses in kW."""
         loads = [
             (c.pole, phase, c.kilowatts[time] * 1000 / len(c.phases) * complex(1, math.tan(math.acos(c.power_factor))))
             for c in self.feeder.customers
@@ -63,24 +71,79 @@ class Network:
             for node, row in zip(self.nodes, self.impedance):
                 volts[node] = SOURCE[node[1]] + sum(ohms * injected[at] for ohms, at in zip(row, self.nodes))
         losses = sum((abs(volts[start] - volts[end]) ** 2 / ohms).real for start, end, ohms in self.wires)
-        return [abs(volts[pole, phase] - volts[pole, "N"]) for pole, phase, _ in loads], losses / 1000
+        flowing = [(start, end, (volts[start] - volts[end]) / ohms) for start, end, ohms in self.wires]
+        leaving = [sum(amps for start, _, amps in flowing if start == (0, p)) - injected[0, p] for p in "ABC"]
+        source = sum(SOURCE[p] * amps.conjugate() for p, amps in zip("ABC", leaving)).real
+        return Solution(
+            volts=[abs(volts[pole, phase] - volts[pole, "N"]) for pole, phase, _ in loads],
+            kilowatts=[source / 1000, sum(c.kilowatts[time] for c in self.feeder.customers), losses / 1000],
+            source_amps=leaving + [sum(leaving)],
+            neutral_amps={pole: abs(amps) for _, (pole, wire), amps in flowing if wire == "N"},
+        )
 
 
-def check_stage(network, phases, printed):
-    """Compares one stage's two tables with the reference, and returns all of its voltages."""
-    powers, customers = [
-        [line.split() for line in re.sub("LOW|HIGH", "", table).splitlines()]
-        for table in printed.split("\n\n")[:2]
-    ]
-    assert "".join(row[2] for row in customers[1:]) == "".join(phases.values())
-    readings = []
-    for time in range(network.feeder.times):
-        volts, losses = network.solve(phases, time)
-        assert abs(float(powers[2 + time][3]) - losses) <= 0.000501
-        for row, expected in zip(customers[1:], volts, strict=True):
-            assert abs(float(row[3 + time]) - expected) <= 0.05 + MILLIVOLT
-        readings += volts
-    return readings
+def cells(table):
+    """Columns are at least two spaces apart, and a cell may hold single ones."""
+    return [re.split(" {2,}", line.strip()) for line in table.splitlines()]
+
+
+def check_volts(feeder, cell, expected):
+    *mark, number = cell.split()
+    assert abs(float(number) - expected) <= 0.05 + MILLIVOLT
+    judged = round(expected, 3)
+    assert mark == (["LOW"] if judged < feeder.low else ["HIGH"] if judged > feeder.high else [])
+
+
+def check_amps(cell, expected):
+    magnitude, _, degrees = cell.partition(" @ ")
+    assert abs(float(magnitude) - abs(expected)) <= 0.0501
+    if magnitude != "0.0":
+        assert abs(math.remainder(float(degrees) - math.degrees(cmath.phase(expected)), 360)) <= 0.0501
+
+
+def imbalance(feeder, solutions):
+    spans = [span for span in feeder.spans if len(span.phases) > 1]
+    squares = sum(span.km * solution.neutral_amps[span.end] ** 2 for span in spans for solution in solutions)
+    return math.sqrt(squares / sum(span.km for span in spans) / feeder.times)
+
+
+def check_stage(network, phases, printed, summary):
+    """Compares one stage's two tables, and its row in the overview, with the reference.
+
+    Returns all of its voltages, and the customers who are outside the limits.
+    """
+    feeder = network.feeder
+    powers, customers = map(cells, printed.split("\n\n")[:2])
+    taps = [[c.name, f"p{c.pole}", phase] for c in feeder.customers for phase in phases[c.name]]
+    assert [row[:3] for row in customers[1:]] == taps
+    solutions = [network.solve(phases, time) for time in range(feeder.times)]
+    for time, (solution, row) in enumerate(zip(solutions, powers[2:], strict=True)):
+        assert row[0] == f"t{time}" and customers[0][3 + time] == f"t{time} V"
+        for cell, expected in zip(row[1:4], solution.kilowatts, strict=True):
+            assert abs(float(cell) - expected) <= 0.000501
+        for cell, expected in zip(row[4:], solution.source_amps, strict=True):
+            check_amps(cell, expected)
+        for customer, expected in zip(customers[1:], solution.volts, strict=True):
+            check_volts(feeder, customer[3 + time], expected)
+
+    readings = [volts for solution in solutions for volts in solution.volts]
+    outside = {row[0] for row in customers[1:] if any(cell.startswith(("LOW", "HIGH")) for cell in row[3:])}
+    _, amps, mean_losses, lowest, highest, count = summary
+    assert abs(float(amps) - imbalance(feeder, solutions)) <= 0.0501
+    assert abs(float(mean_losses) - sum(s.kilowatts[2] for s in solutions) / feeder.times) <= 0.000501
+    check_volts(feeder, lowest, min(readings))
+    check_volts(feeder, highest, max(readings))
+    assert int(count) == len(outside)
+    return readings, outside
+
+
+def check_verdict(feeder, verdict, outside):
+    limits = f"{feeder.low} to {feeder.high} V"
+    names = ", ".join(c.name for c in feeder.customers if c.name in outside)
+    if outside:
+        assert verdict == f"  STILL OUTSIDE {limits}: {names}."
+    else:
+        assert verdict == f"  Every customer ends up within {limits} at every time entered."
 
 
 def check(feeder):
@@ -89,19 +152,23 @@ def check(feeder):
         file.write(feeder.text())
     report = subprocess.run([os.environ["PROGRAM"], "feeder"], check=True, capture_output=True, text=True).stdout
     moves = re.findall(r"\d\. Move (\S+) at pole p(\d+) from (\w) to (\w)\.", report)
-    _, now, *stages = re.split(r"^(?:Now|After move)", report, flags=re.MULTILINE)
+    top, now, *stages = re.split(r"^(?:Now|After move)", report, flags=re.MULTILINE)
+    _, overview, verdict, _ = top.split("\n\n")
+    _, first_summary, *summaries = cells(overview)
 
     network = Network(feeder)
     phases = {customer.name: customer.phases for customer in feeder.customers}
     poles = {customer.name: customer.pole for customer in feeder.customers}
-    before = check_stage(network, phases, now)
-    for (name, pole, old, new), printed in zip(moves, stages, strict=True):
+    before, outside = check_stage(network, phases, now, first_summary)
+    for (name, pole, old, new), printed, summary in zip(moves, stages, summaries, strict=True):
         assert phases[name] == old and poles[name] == int(pole) and new in feeder.reaching(poles[name])
+        assert printed.splitlines()[0].endswith(f": {name} at pole p{pole} from {old} to {new}")
         phases[name] = new
-        after = check_stage(network, phases, printed)
+        after, outside = check_stage(network, phases, printed, summary)
         for was, volts in zip(before, after, strict=True):
             assert min(was, feeder.low) - MILLIVOLT <= volts <= max(was, feeder.high) + MILLIVOLT
         before = after
+    check_verdict(feeder, verdict, outside)
     return len(moves)
 
 
