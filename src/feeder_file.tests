@@ -81,3 +81,23 @@ test "a damaged file is read or refused, and never panics" (position: u16, new_b
   if new_byte is some(byte) { input[index] = byte } else { input.truncate(index) }
   _ = parse(input.utf8_lossy()) catch mistake { expect not mistake.message.is_empty() }
 }
+
+// The ranges in NOTES.md. `with_number` is what replaces `text` in the small feeder.
+table Range    | text: Str | with_number: Str | ends: [Str; 2]  | beyond: [Str; 2] {
+  volts        | "tx 230"  | "tx N"           | ["1", "1e6"]    | ["0.999", "1000001"]
+  ohms         | "w 1 2"   | "w 1 N"          | ["0", "1e6"]    | ["-1e-9", "1000001"]
+  length       | "w 0.5"   | "w N"            | ["1e-6", "1e9"] | ["9e-7", "1000000001"]
+  power_factor | "C 0.9"   | "C N"            | ["0.01", "1"]   | ["0.009", "1.001"]
+  kilowatts    | "5 -1"    | "5 N"            | ["-1e9", "1e9"] | ["-1000000001", "1000000001"]
+}
+
+fn Range.file_with(self, number: Str) -> Text {
+  small.replace(@text, @with_number.replace("N", number))
+}
+
+test "a number may be at either end of its range, and no further" {
+  range = each(Range.all)
+  side = each(0, 1)
+  expect parse(range.file_with(range.ends[side])) succeeds
+  expect mistake_in(range.file_with(range.beyond[side])).message.contains("has to be a number from")
+}

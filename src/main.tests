@@ -91,6 +91,30 @@ test "a sweep that doesn't settle prints no figures" {
   expect printed_only_error("no results: at milking, the sweep didn't settle")
 }
 
+test "numbers at the ends of their ranges give real figures, or none" (ends: [Bool; 7]) {
+  volts = if ends[0] { "1" } else { "1e6" }
+  ohms = if ends[1] { "0" } else { "1e6" }
+  neutral = if ends[2] { "0" } else { "1e6" }
+  length = if ends[3] { "1e-6" } else { "1e9" }
+  factor = if ends[4] { "0.01" } else { "1" }
+  farm = if ends[5] { "1e-320" } else { "1e9" }
+  barn = if ends[6] { "0" } else { "-1e9" }
+  feeder = """
+    source tx {volts}
+    limits 1 1e6
+    times noon
+    wire w {ohms} {ohms} {neutral} {neutral}
+    span tx end ABC w {length}
+    customer farm end A {factor} {farm}
+    customer barn end A 1 {barn}
+    """
+  if run_on(feeder) == 0 {
+    expect not Stdout.out.contains("NaN") and not Stdout.out.lower_ascii().contains("inf")
+  } else {
+    expect printed_only_error("no results: at noon, the sweep didn't settle")
+  }
+}
+
 test "a wrong conversion on the way in prints no figures" {
   Cmath.rect.answer_next(List.filled(3, Complex { re: 230.0, im: 0.0 }))
   expect run_on(two_on_one_phase()) == 1 and printed_only_error("Python converted a phasor wrongly")

@@ -22,6 +22,11 @@ expect_exit 0 "$PROGRAM" "$(dirname "$0")/../samples/creek-road.feeder"
 expect_text out '1. Move Last-farm at pole p6 from A to C.'
 expect_text out 'Every customer ends up within 216 to 253 V'
 
+if [ -w /dev/full ]; then
+  expect_exit 3 sh -c '"$0" "$1" > /dev/full' "$PROGRAM" "$(dirname "$0")/../samples/creek-road.feeder"
+  expect_text err 'the output is incomplete'
+fi
+
 cat > overloaded <<END
 source tx 230
 limits 216 253
