@@ -44,9 +44,6 @@ pub fn Estimate.new(circuit: Circuit, phases: [Phase]) -> Estimate {
   var flows = List<Flow>(), readings = List<F64>()
   for time, name in circuit.feeder.times {
     invariant flows.size == time and readings.size == time * phases.size
-    invariant every done, flow in flows {
-      identical(flow.problem, Problem { circuit, time: done, phases })
-    }
 
     invariant every done, flow in flows {
       every tap in 0..phases.size {

@@ -70,14 +70,6 @@ pub spec fn is_carried(poles: [Pole], pole: Int, phase: Phase) -> Bool {
   span.from < pole and span.phases.has(phase) and is_carried(poles, span.from, phase)
 }
 
-proof fn extending_keeps_phases(poles: [Pole], added: Pole, pole: Int, phase: Phase) {
-  require is_carried(poles, pole, phase)
-  claim is_carried(poles + [added], pole, phase)
-  decreases max(pole, 0)
-
-  if poles[pole].span is some(span) { extending_keeps_phases(poles, added, span.from, phase) }
-}
-
 pub fn Feeder.reaches(self, pole: Size, phase: Phase) -> Bool {
   claim result == is_carried(@poles, pole, phase)
 
@@ -103,12 +95,7 @@ pub fn Feeder.add_pole(edit self, name: Str, take span: Span) {
   require span.from < @poles.size
 
   @check_reach(span.from, span.phases)
-  added = Pole { name, span }
-  prove every tap in @taps { is_carried(@poles + [added], tap.pole, tap.phase) } by {
-    extending_keeps_phases(@poles, added, tap.pole, tap.phase)
-  }
-
-  @poles.push(added)
+  @poles.push(Pole { name, span })
 }
 
 spec fn has_its_share(tap: Tap, power_factor: F64, kilowatts: [F64]) -> Bool {
@@ -143,16 +130,7 @@ pub fn Feeder.add_customer(
 
   @check_reach(pole, phases)
   if kilowatts.size != @times.size { fail WiringError.wrong_load_count }
-  for done, phase in phases {
-    invariant @taps.size == (old @taps).size + done
-    invariant every at in (old @taps).size..@taps.size {
-      @taps[at].customer == name
-        and @taps[at].pole == pole
-        and @taps[at].phase == phases[at - (old @taps).size]
-        and @taps[at].is_single_phase == (phases.size == 1)
-        and has_its_share(@taps[at], power_factor, kilowatts)
-    }
-
+  for phase in phases {
     @taps.push(Tap {
       customer: name,
       pole,

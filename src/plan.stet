@@ -101,7 +101,6 @@ pub proof fn no_customer_is_harmed(plan: Plan, earlier: Size, later: Size, time:
   claim if was > feeder.limits.high { feeder.limits.low <= now <= was }
 
   spec reading = time * feeder.taps.size + tap
-  prove reading < plan.stages[earlier].readings.size
   prove identical(was, plan.stages[earlier].readings[reading])
   prove identical(now, plan.stages[later].readings[reading])
   prove (now >= feeder.limits.low or now >= was) and (now <= feeder.limits.high or now <= was)

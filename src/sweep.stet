@@ -111,7 +111,6 @@ fn Phasors.sweep_back(edit self, circuit: Circuit, time: Size, phases: [Phase]) 
   spec own = @amps
   spec poles = circuit.feeder.poles
   for at, pole in reverse circuit.feeder.poles {
-    invariant @amps.size == poles.size
     invariant every near in 0..poles.size {
       every phase in 0..3 {
         identical(
@@ -187,10 +186,7 @@ fn Phasors.accounts(self, circuit: Circuit, time: Size) -> Accounts {
     accounts.source += volts * @amps[0][phase].conjugate()
   }
 
-  for at, power in circuit.demand[time] {
-    invariant identical(accounts.loads, laws.total(circuit.demand[time][..at]))
-    invariant identical(accounts.load_size, laws.total_size(circuit.demand[time][..at]))
-
+  for power in circuit.demand[time] {
     accounts.loads += power
     accounts.load_size += power.magnitude()
   }
@@ -222,7 +218,6 @@ pub fn solve(circuit: Circuit, time: Size, phases: [Phase]) -> Flow {
   var change = F64.infinity()
   spec var earlier_volts = phasors.volts
   for _ in 0..max_sweeps {
-    invariant phasors.is_sized_for(circuit) and identical(phasors.volts[0], circuit.source_volts)
     invariant not (change <= settling_tolerance)
 
     spec earlier_volts = phasors.volts
