@@ -57,6 +57,8 @@ pub fn Feeder.new(
   take times: List<Text>,
 ) -> Feeder {
   require source_volts > 0.0
+  claim identical(result.source_volts, source_volts) and identical(result.limits, limits)
+  claim result.times == old times and result.poles.size == 1 and result.taps.is_empty()
 
   Feeder { source_volts, limits, times, poles: [Pole { name: source, span: none }] }
 }
@@ -93,6 +95,13 @@ fn Feeder.check_reach(self, pole: Size, phases: [Phase]) {
 
 pub fn Feeder.add_pole(edit self, name: Str, take span: Span) {
   require span.from < @poles.size
+  claim succeeds
+    == every phase in (old span).phases { is_carried(old @poles, (old span).from, phase) }
+  claim identical(self, Feeder { ..old self, poles: @poles })
+  claim identical(
+    @poles,
+    if succeeds { old @poles + [Pole { name, span: old span }] } else { old @poles },
+  )
 
   @check_reach(span.from, span.phases)
   @poles.push(Pole { name, span })
