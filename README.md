@@ -82,22 +82,48 @@ These are estimates, so measure before and after you move a service.
 
 ## What's proved, and what isn't
 
-The first four are checked on every run, and it's proved that nothing gets past the check.
+The proofs start at the feeder that was read from your file, and stop at the plan that's handed to
+the report. They're about the model above, in the computer's rounded arithmetic.
+
+These are checked on every run, and it's proved that nothing gets past the check:
 
 - **No stage of a plan pushes an estimated voltage outside the limits,** for any customer at any time
   entered. A voltage that's outside already never gets further out, or crosses to the other side.
-  Voltages are judged to the millivolt.
-- **Only single-phase services move, and only to a phase that every span from the source carries.**
+  Voltages are rounded to the millivolt before they're judged.
+- **Only single-phase services move, and everyone is on a phase that every span from the source
+  carries,** at every stage.
 - **A sweep's result exists only if it settled and its power adds up.** Its last pass changed no
   voltage by more than a billionth of the source's. Source power, real and reactive, equals loads
-  plus losses to within a millionth of (the loads' total size + 1 VA). Working out that change and
-  those three powers is only tested.
-- **Python's answers are used only if they pass a comparison with Stet's own sine and cosine,** to
-  one part in a trillion. The comparison itself is only tested.
-- **Each stage is the estimate for the feeder with the moves so far,** and no other change.
+  plus losses to within a millionth of (the loads' total size + 1 VA). The source power and the
+  losses are those of the result's own currents, and the loads are the ones entered for that time.
+- **Python's answers are used only if they agree with Stet's own sine and cosine,** to one part in a
+  trillion. That covers the source's voltages, each load and the currents in the report.
 
-These are only tested: reading the file, the sweep's arithmetic, taking each customer's voltage from
-it, how good a plan is, and the printed report. The sweep is compared with answers worked by hand,
-and the search with trying every plan on small feeders. test/reference.py follows the printed plans
-for 60 invented feeders, and checks their voltages, losses and safety with a nodal solver. Nothing
-has been compared with measurements from a real line.
+These are proved outright:
+
+- **Every customer has a voltage at every time and stage.** It's the one at their own pole, on the
+  phase that they have at that stage. A three-phase customer has three.
+- **Each stage is the estimate for the feeder with the moves so far,** and no other change.
+- **A sweep's result obeys Kirchhoff's and Ohm's laws.** The current into each pole is what goes on
+  from there, plus what its loads drew at the voltages before the last pass. Each voltage is that of
+  the pole that feeds it, less the drops in the phase and the neutral.
+- **A plan moves nobody twice,** and has no more moves than you allowed.
+- **A move that the search tries isn't refused without cause,** which is that it's impossible,
+  changes nothing, gives no result or harms someone.
+- **The report's verdict gives the all-clear exactly when nobody ends up outside the limits.** The
+  list of those outside has every such customer, and no other.
+
+These are only tested:
+
+- **Reading the file.** Adding each span and customer to the feeder, once it's read, is proved.
+- **That a sweep does settle** when the line can carry the load, and how close it then is to the
+  exact answer. A sweep that always gave up would satisfy the proofs.
+- **Complex products, conjugates and squared magnitudes,** which the sweep shares with its claims.
+  Stet's own sine, cosine and rounding are trusted.
+- **How good a plan is:** the excess, the imbalance, the search and what a move has to gain. The
+  search is compared with trying every plan on small feeders.
+- **The printed report,** apart from its verdict, and the exit codes.
+
+The sweep is compared with answers worked by hand. test/reference.py follows the printed plans for 60
+invented feeders, and checks their safety, the verdict and every figure in the tables with a nodal
+solver. Nothing has been compared with measurements from a real line.
