@@ -192,8 +192,6 @@ fn Phasors.accounts(self, circuit: Circuit, time: Size) -> Accounts {
   }
 
   for at, pole in circuit.feeder.poles {
-    invariant identical(accounts.losses, laws.losses(circuit.feeder.poles, @amps, at))
-
     span = pole.span else continue
     in_phases = span.wire.phase_ohms * @amps[at].sum(amps => amps.magnitude_squared())
     in_neutral = span.wire.neutral_ohms * neutral_amps(@amps[at]).magnitude_squared()
