@@ -82,8 +82,8 @@ These are estimates, so measure before and after you move a service.
 
 ## What's proved, and what isn't
 
-The proofs start at the feeder that was read from your file, and stop at the plan that's handed to
-the report. They're about the model above, in the computer's rounded arithmetic.
+The proofs start at the feeder that was read from your file, and stop short of the printed page.
+They're about the model above, in the computer's rounded arithmetic.
 
 These are checked on every run, and it's proved that nothing gets past the check:
 
@@ -110,8 +110,8 @@ These are proved outright:
 - **A plan moves nobody twice,** and has no more moves than you allowed.
 - **A move that the search tries isn't refused without cause,** which is that it's impossible,
   changes nothing, gives no result or harms someone.
-- **The report's verdict gives the all-clear exactly when nobody ends up outside the limits.** The
-  list of those outside has every such customer, and no other.
+- **The verdict is the all-clear exactly when nobody ends up outside the limits.** The list that's
+  made of those outside has every such customer, and no other.
 
 These are only tested:
 
@@ -122,7 +122,7 @@ These are only tested:
   Stet's own sine, cosine and rounding are trusted.
 - **How good a plan is:** the excess, the imbalance, the search and what a move has to gain. The
   search is compared with trying every plan on small feeders.
-- **The printed report,** apart from its verdict, and the exit codes.
+- **Printing the report,** including that verdict and that list, and the exit codes.
 
 The sweep is compared with answers worked by hand. test/reference.py follows the printed plans for 60
 invented feeders, and checks their safety, the verdict and every figure in the tables with a nodal
