@@ -140,3 +140,26 @@ test is_chosen {
   99, 0.0, 99.0 => true
   99, 0.1, 20.0 => false
 }
+
+// No plan can bring the farm inside the limits, but any load that leaves phase A at dawn helps it a
+// little.
+fn with_dim_farm(customers: [Text]) -> Circuit {
+  var text = """
+    source tx 240
+    limits 225 255
+    times dawn dusk
+    wire main 0.25 0.27 0.4 0.3
+    wire spur 0.6 0.3 0.7 0.3
+    span tx end ABC main 0.2
+    span end far A spur 3
+    customer farm far A 1 1.5 0
+    """
+  for customer in customers { text.add("\ncustomer {customer}") }
+  circuit_of(text)
+}
+
+test "a plan doesn't end with a move that gains too little over the stage before it" {
+  // Moving the shed next would gain 0.5 V, where 0.74 V is needed, and add 8 A to the imbalance.
+  circuit = with_dim_farm(["barn end A 1 1 5", "shed end A 1 0.5 2", "house end C 1 0.5 5"])
+  expect find_plan(circuit, 4, 50).moves == [Move { tap: 1, to: :b }]
+}
