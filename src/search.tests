@@ -1,4 +1,4 @@
-import ./helpers { DrawnFeeder, circuit_of, one_span, sample_text }
+import ./helpers { Choice, DrawnFeeder, circuit_of, one_span, sample_text }
 
 fn plan_for(limits: Str, customers: [Str]) -> Plan {
   find_plan(circuit_of(one_span(limits, "dawn dusk", customers)), 4, 50)
@@ -162,4 +162,49 @@ test "a plan doesn't end with a move that gains too little over the stage before
   // Moving the shed next would gain 0.5 V, where 0.74 V is needed, and add 8 A to the imbalance.
   circuit = with_dim_farm(["barn end A 1 1 5", "shed end A 1 0.5 2", "house end C 1 0.5 5"])
   expect find_plan(circuit, 4, 50).moves == [Move { tap: 1, to: :b }]
+}
+
+data DrawnHouse { phase: Choice, dawn: Choice, dusk: Choice }
+
+fn houses_with_dim_farm(houses: [DrawnHouse]) -> Circuit {
+  phases = [Phase.a, :a, :a, :b, :b, :c, :c]
+  with_dim_farm(List.filled_by(houses.size, at => {
+    house = houses[at]
+    "house{at} end {phases[house.phase].letter} 1 {F64(house.dawn) / 8.0} {house.dusk}"
+  }))
+}
+
+// The score after the moves, or none if some stage isn't safe.
+fn score_if_safe(circuit: Circuit, moves: [Move]) -> Score? {
+  var plan = Plan(circuit)
+  for move in moves {
+    plan.add(move) catch _ { return none }
+  }
+
+  final_score(plan)
+}
+
+// NOTES.md's rule for up to 20 loads, where someone stays outside the limits.
+fn is_worth_a_visit(start: Score, from: Score, to: Score) -> Bool {
+  from.excess - to.excess >= max(0.05 * start.excess, 0.1)
+    or from.imbalance - to.imbalance >= max(0.05 * start.imbalance, 0.1)
+}
+
+test "whichever moves are left out of a plan, it's unsafe or loses what's worth a visit" (
+  houses: [DrawnHouse; 7],
+) {
+  circuit = houses_with_dim_farm(houses)
+  plan = find_plan(circuit, 4, 50)
+  start = score_of(circuit, plan.stages[0])
+
+  // Each bit of `kept` stands for a move.
+  for kept in 0..(1 << plan.moves.size) - 1 {
+    var moves = List<Move>()
+    for at, move in plan.moves {
+      if (kept >> at) & 1 == 1 { moves.push(move) }
+    }
+
+    without = score_if_safe(circuit, moves) else continue
+    expect is_worth_a_visit(start, without, final_score(plan))
+  }
 }
