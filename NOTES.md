@@ -23,6 +23,9 @@
 - A longer plan is chosen only if it brings the last customer inside the limits, or each extra move
   takes 5% off the starting excess or the starting imbalance. With more than 20 loads the share is
   one over their number, counting a three-phase customer as three. It's never under 0.1 V or 0.1 A.
+  That's measured against the best shorter plan, and averaged over the extra moves.
+- No one, two or three of a plan's moves can be left out, with the rest safe in the same order, for
+  less than one move has to gain. So a plan with a little less excess may be passed over.
 - Since the voltage limits come first, a plan may raise the imbalance or the losses to reduce the
   excess.
 - A voltage that's exactly on a limit is inside it. Each phase of a three-phase customer is judged

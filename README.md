@@ -55,7 +55,8 @@ times of day and along the spans that have more than one phase. Each time of day
 A beam search tries every safe move, keeps the 50 best plans, and extends each of those in the same
 way. So it can find a swap whose first half makes the balance worse. With up to 25 single-phase
 customers it tries every safe plan of one or two moves. Beyond that it may miss the best plan. Each
-move has to be worth the visit, and NOTES.md says what that takes.
+move has to be worth the visit, and NOTES.md says what that takes. Moves that the best plan can
+safely do without, at a smaller loss than that, are dropped from it.
 
 On four cores, 40 customers on 40 poles took 0.1 s, 200 took 2.4 s and 500 took 17 s, with 4, 6 and
 8 times of day. The time grows in step with `--width`.

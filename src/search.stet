@@ -14,6 +14,10 @@ const worthwhile_share = 0.05
 // In volts or amps. It keeps a feeder that's nearly perfect from getting a plan.
 const smallest_gain = 0.1
 
+// Moves can be spare together though none is alone, as in a swap, or a ring through all three
+// phases.
+const max_left_out = 3
+
 // Lower is better, and the excess over the voltage limits comes first.
 data Score { excess: F64, imbalance: F64 }
 
@@ -30,9 +34,11 @@ fn score_of(circuit: Circuit, estimate: Estimate) -> Score {
   Score { excess: estimate.excess(circuit.feeder.limits), imbalance: estimate.imbalance(circuit) }
 }
 
-fn Draft.phases(self, circuit: Circuit) -> List<Phase> {
+fn Draft.rank(self) -> (F64, F64) { (@score.excess, @score.imbalance) }
+
+fn phases_after(circuit: Circuit, moves: [Move]) -> List<Phase> {
   var phases = circuit.starting_phases()
-  for move in @moves { phases[move.tap] = move.to }
+  for move in moves { phases[move.tap] = move.to }
   phases
 }
 
@@ -46,23 +52,86 @@ fn gain_needed(circuit: Circuit, start: Score) -> Score {
   }
 }
 
-// Whether this draft gains enough over a shorter one to pay for its extra moves.
-fn Draft.is_worth_more_than(self, shorter: Draft, needed: Score) -> Bool {
-  extra_moves = F64(@moves.size - shorter.moves.size)
-  volts_gained = shorter.score.excess - @score.excess
-  amps_gained = shorter.score.imbalance - @score.imbalance
-  brings_everyone_inside = @score.excess == 0.0 and volts_gained > 0.0
+// Whether getting from `other` to this score pays for that many visits.
+fn Score.pays_for(self, visits: Int, other: Score, needed: Score) -> Bool {
+  volts_gained = other.excess - @excess
+  amps_gained = other.imbalance - @imbalance
+  brings_everyone_inside = @excess == 0.0 and volts_gained > 0.0
 
   brings_everyone_inside
-    or volts_gained >= needed.excess * extra_moves
-    or (volts_gained >= 0.0 and amps_gained >= needed.imbalance * extra_moves)
+    or volts_gained >= needed.excess * F64(visits)
+    or amps_gained >= needed.imbalance * F64(visits)
+}
+
+// Whether this draft gains enough over a shorter one to pay for its extra moves.
+fn Draft.is_worth_more_than(self, shorter: Draft, needed: Score) -> Bool {
+  @score.excess <= shorter.score.excess
+    and @score.pays_for(@moves.size - shorter.moves.size, shorter.score, needed)
+}
+
+// Every way to leave out `count` of the moves, with the rest in the same order.
+fn leaving_out(moves: [Move], count: Size) -> List<List<Move>> {
+  proved require moves_nobody_twice(moves)
+  claim every way in result { way.size + count == moves.size and moves_nobody_twice(way) }
+  claim every way in result {
+    every move in way { moves.has(move) }
+  }
+
+  if count == 0 { return [copy moves] }
+  var ways = List<List<Move>>()
+  for at in 0..moves.size {
+    for rest in leaving_out(moves[at + 1..], count - 1) { ways.push(moves[..at] + rest) }
+  }
+
+  ways
+}
+
+fn is_safe(circuit: Circuit, moves: [Move]) -> Bool {
+  var plan = Plan(circuit) catch _ { panic("the feeder as it stands has been solved before") }
+  for move in moves {
+    plan.add(move) catch _refusal { return false }
+  }
+
+  true
+}
+
+// The best safe draft that leaves out some moves that aren't worth their visits, if there is one.
+fn Draft.shortened(self, circuit: Circuit, needed: Score) -> Draft? {
+  claim if result is some(draft) { draft.moves.size < @moves.size }
+
+  for count in 1..=max_left_out {
+    var drafts = List<Draft>()
+    for moves in leaving_out(@moves, count) {
+      after = Estimate(circuit, phases_after(circuit, moves)) catch _unsolved { continue }
+      score = score_of(circuit, after)
+      if not @score.pays_for(1, score, needed) and is_safe(circuit, moves) {
+        drafts.push(Draft { moves, score })
+      }
+    }
+
+    if drafts.min_by(draft => draft.rank()) is some(best) { return best }
+  }
+
+  none
+}
+
+// The best draft of its length may owe its place to a sliver of excess, from a move that does
+// nothing else.
+fn Draft.without_spare_moves(self, circuit: Circuit, needed: Score) -> Draft {
+  claim result.moves.size <= @moves.size
+
+  shorter = @shortened(circuit, needed) else return self
+  shorter.without_spare_moves(circuit, needed)
 }
 
 // Every safe way to add a move to a draft. Nobody is moved twice.
 fn Draft.extensions(self, circuit: Circuit) -> List<Draft> {
   claim every draft in result { draft.moves.size == @moves.size + 1 }
 
-  before = Estimate(circuit, @phases(circuit)) catch _ { panic("a draft has been solved before") }
+  before = Estimate(circuit, phases_after(circuit, @moves)) catch _ {
+    panic("a draft has been solved before")
+  }
+
   var moves = List<Move>()
   for tap in 0..circuit.feeder.taps.size {
     if @moves.any(move => move.tap == tap) { continue }
@@ -91,7 +160,7 @@ fn best_distinct(circuit: Circuit, ranked: [Draft], width: Width) -> List<Draft>
   var beam = List<Draft>(), seen = Set<List<Phase>>()
   for draft in ranked {
     if beam.size == width { break }
-    phases = draft.phases(circuit)
+    phases = phases_after(circuit, draft.moves)
     if seen.has(phases) { continue }
     seen.add(phases)
     beam.push(draft)
@@ -104,22 +173,29 @@ fn propose(circuit: Circuit, start: Score, max_moves: Size, width: Width) -> Lis
   claim result.size <= max_moves and moves_nobody_twice(result)
 
   needed = gain_needed(circuit, start)
-  var best = Draft { moves: [], score: start }
+  var best = Draft { moves: [], score: start }  // what a longer draft has to beat
+  var chosen = best                             // what's proposed, which has no spare moves
   var beam: List<Draft> = [best]
   for length in 0..max_moves {
-    invariant best.moves.size <= length and every draft in beam { draft.moves.size == length }
+    invariant chosen.moves.size <= length and every draft in beam { draft.moves.size == length }
 
     var ranked = beam.flat_map(draft => draft.extensions(circuit))
     if ranked.is_empty() { break }
-    ranked.sort_by(draft => (draft.score.excess, draft.score.imbalance))
+    ranked.sort_by(draft => draft.rank())
     if ranked.first_where(draft => draft.is_worth_more_than(best, needed)) is some(better) {
       best = better
+      lean = best.without_spare_moves(circuit, needed)
+
+      // What's left may have lost so much that the earlier choice is better.
+      is_setback =
+        chosen.score.excess <= lean.score.excess and chosen.score.pays_for(1, lean.score, needed)
+      if not is_setback { chosen = lean }
     }
 
     beam = best_distinct(circuit, ranked, width)
   }
 
-  best.moves
+  chosen.moves
 }
 
 // `width` is how many plans of each length are kept to build on.

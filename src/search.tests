@@ -208,3 +208,35 @@ test "whichever moves are left out of a plan, it's unsafe or loses what's worth 
     expect is_worth_a_visit(start, without, final_score(plan))
   }
 }
+
+test "a move that's worth a visit is kept when a longer plan turns out to be all spare" {
+  // Moving the shed and the barn to C gains 1.1 V, but neither gains the 0.73 V that's needed.
+  circuit = with_dim_farm(["shed end A 1 0.5 2", "barn end A 1 0.5 2", "house end C 1 0.5 5"])
+  expect find_plan(circuit, 4, 50).moves == [Move { tap: 1, to: :b }]
+}
+
+test "moves are left out in every way, and the rest keep their order" {
+  [x, y, z] = List.filled_by(3, tap => Move { tap, to: :b }) else panic("there are three")
+  expect leaving_out([x, y, z], 1) == [[y, z], [x, z], [x, y]]
+  expect leaving_out([x, y, z], 2) == [[z], [y], [x]]
+  expect leaving_out([x, y, z], 3) == [[]] and leaving_out([x], 2).is_empty()
+}
+
+test "a move that gains little is kept if the next one isn't safe without it" {
+  // With the pump still on B, the barn's move would take both of them to 215.1 V at dusk. The
+  // cabin is always low, so that no move can claim to bring the last customer inside.
+  customers = ["farm end A 1 2 0", "barn end A 1 2 1.2", "pump end B 1 0 2"]
+  lane = "span tx lane A w 1\ncustomer cabin lane A 1 4.2 4.2"
+  circuit = circuit_of(one_span("216 253", "dawn dusk", customers) + lane)
+  moves = [Move { tap: 2, to: :c }, Move { tap: 1, to: :b }]
+  draft = Draft { moves, score: score_if_safe(circuit, moves) else panic("that order is safe") }
+  expect draft.without_spare_moves(circuit, Score { excess: 5.0, imbalance: 99.0 }).moves == moves
+}
+
+test "a swap or a ring that gains nothing is dropped, though no part of it could be" {
+  circuit = circuit_of(one_span("180 260", "noon", ["x end A 1 2", "y end B 1 2", "z end C 1 2"]))
+  phases: List<Phase> = each([:b, :a], [:b, :c, :a])
+  moves = List.filled_by(phases.size, tap => Move { tap, to: phases[tap] })
+  draft = Draft { moves, score: score_if_safe(circuit, moves) else panic("the limits are wide") }
+  expect draft.without_spare_moves(circuit, Score { excess: 0.1, imbalance: 0.1 }).moves.is_empty()
+}
