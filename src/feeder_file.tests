@@ -101,3 +101,8 @@ test "a number may be at either end of its range, and no further" {
   expect parse(range.file_with(range.ends[side])) succeeds
   expect mistake_in(range.file_with(range.beyond[side])).message.contains("has to be a number from")
 }
+
+test "a comment that ends with a bare CR doesn't hide the customer on the next line" {
+  mistake = mistake_in("{small} # by the creek\rcustomer barn end C 0.9 5 5")
+  expect mistake.line == 6 and mistake.message.starts_with("there's a line break")
+}
