@@ -106,3 +106,29 @@ test "a comment that ends with a bare CR doesn't hide the customer on the next l
   mistake = mistake_in("{small} # by the creek\rcustomer barn end C 0.9 5 5")
   expect mistake.line == 6 and mistake.message.starts_with("there's a line break")
 }
+
+// These are all of Unicode's line breaks, and CR LF after it has been converted a second time.
+const line_endings: List<Text> = [
+  "\n",
+  "\r\n",
+  "\r\r\n",
+  "\r",
+  "\u{b}",
+  "\u{c}",
+  "\u{85}",
+  "\u{2028}",
+  "\u{2029}",
+]
+
+test "however one line ends, the whole feeder is read or that line is refused" {
+  var lines = helpers.sample_text().lines().map(line => "{line}\n")
+  at = each(0..lines.size - 1)
+  ending = each(line_endings)
+  lines[at] = "{lines[at].trim_end()} {each("", "# a note")}{ending}"
+  feeder = parse(lines.join("")) catch mistake {
+    expect mistake.line == at + 1 and not ending.ends_with("\n")
+    return
+  }
+
+  expect feeder == parse(helpers.sample_text())
+}
