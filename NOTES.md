@@ -33,6 +33,8 @@
 - A sweep gets 500 passes to settle. If the feeder as it stands fails that or the power check at any
   time of day, there's no report. A move that fails either is never suggested.
 - Every phase reaches the source's own pole, and a customer may be there.
+- A file's lines end in LF or CR LF. Any other line break within a line is a mistake, even in a
+  comment.
 - A file needs a customer. Its numbers have to be in these ranges, which keep the arithmetic from
   overflowing: 1 to a million volts, 0 to a million ohms, a length from a millionth to a billion, a
   power factor from 0.01 to 1, and up to a billion kW either way.

@@ -44,9 +44,19 @@ fn Line.phases(self, word: Str) -> List<Phase> {
   phases
 }
 
+// An editor may start a new line at any of these, though `lines` doesn't.
+fn is_other_line_break(char: Char) -> Bool {
+  char is '\r' | '\u{b}' | '\u{c}' | '\u{85}' | '\u{2028}' | '\u{2029}'
+}
+
 fn split_lines(text: Str) -> List<Line> {
   var lines = List<Line>()
   for index, line in text.trim_prefix("\u{feff}").lines() {
+    // This comes first, or a comment could hide what looks like the next line.
+    if line.trim().char_list().any(is_other_line_break) {
+      fail Mistake { line: index + 1, message: "there's a line break here that isn't LF or CR LF" }
+    }
+
     (content, _comment) = line.cut('#')
     words = content.words().map(word => "{word}")
     first = words.first() else continue
