@@ -57,3 +57,23 @@ pub fn DrawnFeeder.text(self) -> Text {
 
   text
 }
+
+// A few drawn feeders ask for more than the line can carry. If this is true they don't, since every
+// drop is then under half the source's voltage, and each pass of a sweep shrinks the error.
+pub fn is_surely_carried(circuit: Circuit) -> Bool {
+  feeder = circuit.feeder
+  var ohms = List<F64>()  // at most, to each pole and back
+  for pole in feeder.poles {
+    ohms.push(match pole.span {
+      none => 0.0
+      some(span) => ohms[span.from]
+        + (span.wire.phase_ohms.magnitude() + span.wire.neutral_ohms.magnitude()) * span.length
+    })
+  }
+
+  circuit.demand.all(powers => {
+    var strain = 0.0
+    for at, tap in feeder.taps { strain += powers[at].magnitude() * ohms[tap.pole] }
+    strain < feeder.source_volts * feeder.source_volts / 4.0
+  })
+}

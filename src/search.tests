@@ -1,4 +1,4 @@
-import ./helpers { Choice, DrawnFeeder, circuit_of, one_span, sample_text }
+import ./helpers { Choice, DrawnFeeder, circuit_of, is_surely_carried, one_span, sample_text }
 
 fn plan_for(limits: Str, customers: [Str]) -> Plan {
   find_plan(circuit_of(one_span(limits, "dawn dusk", customers)), 4, 50)
@@ -80,7 +80,11 @@ test "on a small feeder, no safe plan is worth more than the one that's found" (
   drawn: DrawnFeeder,
 ) {
   circuit = circuit_of(drawn.text())
-  plan = find_plan(circuit, 2, 50)
+  plan = find_plan(circuit, 2, 50) catch estimate.Unsolved { reason: :not_settled, .. } {
+    expect not is_surely_carried(circuit)
+    return
+  }
+
   expect plan.moves.size <= 2
   found = Draft { moves: plan.moves, score: final_score(plan) }
   needed = gain_needed(circuit, score_of(circuit, plan.stages[0]))

@@ -1,4 +1,4 @@
-import ./helpers { DrawnFeeder, circuit_of, one_span }
+import ./helpers { DrawnFeeder, circuit_of, is_surely_carried, one_span }
 
 fn solve_one_span(customers: [Str]) -> Flow {
   circuit = circuit_of(one_span("216 253", "noon", customers))
@@ -43,6 +43,25 @@ test "a load that the line can't deliver gives no result" {
   expect solve_one_span(["farm end A 1 {each(13.3, 52.9, 1e9)}"]) fails :not_settled
 }
 
+test "a line with reactance settles just under the most that it can carry, and not just over" {
+  // That's 230² / (2 |Z| (1 + cos 12.3°)), which is 44.2 kVA or 39.78 kW. The angle is the loop's
+  // less the load's.
+  (kilowatts, settles) = each((39.7, true), (40.0, false))
+  circuit = circuit_of("""
+    source tx 230
+    limits 216 253
+    times noon
+    wire w 0.3 0.25 0.4 0.3
+    span tx end ABC w 0.34
+    customer farm end A 0.9 {kilowatts}
+    """)
+  if settles {
+    expect solve(circuit, 0, [:a]) succeeds
+  } else {
+    expect solve(circuit, 0, [:a]) fails :not_settled and not is_surely_carried(circuit)
+  }
+}
+
 test "a sweep gets 500 passes" {
   // So close to collapse, the first load takes 493 passes to settle and the second takes 503.
   expect solve_one_span(["farm end A 1 13.2228"]) succeeds
@@ -69,7 +88,11 @@ test "currents that don't deliver the loads fail the power check" {
 
 test "each pole passes on the current that its own loads don't use" (drawn: DrawnFeeder) {
   circuit = circuit_of(drawn.text())
-  flow = solve(circuit, 0, circuit.starting_phases())
+  flow = solve(circuit, 0, circuit.starting_phases()) catch :not_settled {
+    expect not is_surely_carried(circuit)
+    return
+  }
+
   for at in 0..circuit.feeder.poles.size {
     for phase in Phase.all {
       var amps = flow.phasors.amps[at][Int(phase)]
