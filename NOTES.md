@@ -25,7 +25,8 @@
   one over their number, counting a three-phase customer as three. It's never under 0.1 V or 0.1 A.
   That's measured against the best shorter plan, and averaged over the extra moves.
 - No one, two or three of a plan's moves can be left out, with the rest safe in the same order, for
-  less than one move has to gain. So a plan with a little less excess may be passed over.
+  less than one move has to gain. What's left after dropping such moves may be chosen over a plan
+  with less excess, if it's behind by less than a move has to gain, and ahead by that on imbalance.
 - Since the voltage limits come first, a plan may raise the imbalance or the losses to reduce the
   excess.
 - A voltage that's exactly on a limit is inside it. Each phase of a three-phase customer is judged

@@ -124,6 +124,13 @@ fn Draft.without_spare_moves(self, circuit: Circuit, needed: Score) -> Draft {
   shorter.without_spare_moves(circuit, needed)
 }
 
+// A draft that has lost its spare moves may rank below the best so far. It's still better if it's
+// only a sliver behind on excess, and a visit's worth ahead on balance.
+fn Draft.improves_on(self, best: Draft, needed: Score) -> Bool {
+  @rank() < best.rank()
+    or (@score.pays_for(1, best.score, needed) and not best.score.pays_for(1, @score, needed))
+}
+
 // Every safe way to add a move to a draft. Nobody is moved twice.
 fn Draft.extensions(self, circuit: Circuit) -> List<Draft> {
   claim every draft in result { draft.moves.size == @moves.size + 1 }
@@ -173,29 +180,25 @@ fn propose(circuit: Circuit, start: Score, max_moves: Size, width: Width) -> Lis
   claim result.size <= max_moves and moves_nobody_twice(result)
 
   needed = gain_needed(circuit, start)
-  var best = Draft { moves: [], score: start }  // what a longer draft has to beat
-  var chosen = best                             // what's proposed, which has no spare moves
+  var best = Draft { moves: [], score: start }
   var beam: List<Draft> = [best]
   for length in 0..max_moves {
-    invariant chosen.moves.size <= length and every draft in beam { draft.moves.size == length }
+    invariant best.moves.size <= length and every draft in beam { draft.moves.size == length }
 
     var ranked = beam.flat_map(draft => draft.extensions(circuit))
     if ranked.is_empty() { break }
     ranked.sort_by(draft => draft.rank())
-    if ranked.first_where(draft => draft.is_worth_more_than(best, needed)) is some(better) {
-      best = better
-      lean = best.without_spare_moves(circuit, needed)
-
-      // What's left may have lost so much that the earlier choice is better.
-      is_setback =
-        chosen.score.excess <= lean.score.excess and chosen.score.pays_for(1, lean.score, needed)
-      if not is_setback { chosen = lean }
+    for draft in ranked {
+      if not draft.is_worth_more_than(best, needed) { continue }
+      lean = draft.without_spare_moves(circuit, needed)
+      if lean.improves_on(best, needed) { best = lean }
+      if best.moves.size > length { break }
     }
 
     beam = best_distinct(circuit, ranked, width)
   }
 
-  chosen.moves
+  best.moves
 }
 
 // `width` is how many plans of each length are kept to build on.

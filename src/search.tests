@@ -76,6 +76,10 @@ fn all_drafts(plan: Plan, left: Int) -> List<Draft> {
   drafts
 }
 
+fn best_of(drafts: [Draft]) -> Draft {
+  drafts.min_by(draft => draft.rank()) else panic("there's always the plan with no moves")
+}
+
 test "on a small feeder, no safe plan is worth more than the one that's found" (
   drawn: DrawnFeeder,
 ) {
@@ -88,13 +92,56 @@ test "on a small feeder, no safe plan is worth more than the one that's found" (
   expect plan.moves.size <= 2
   found = Draft { moves: plan.moves, score: final_score(plan) }
   needed = gain_needed(circuit, score_of(circuit, plan.stages[0]))
-  for other in all_drafts(Plan(circuit), 2) {
-    if other.moves.size > found.moves.size {
-      expect not other.is_worth_more_than(found, needed)
-    } else {
-      expect found.score.excess <= other.score.excess
-    }
+  others = all_drafts(Plan(circuit), 2).filter(other => other.shortened(circuit, needed) is none)
+  for other in others {
+    if other.moves.size > found.moves.size { expect not other.is_worth_more_than(found, needed) }
   }
+
+  // Of the rest, one with two moves counts only if it's worth more than the best with fewer.
+  short = best_of(others.filter(other => other.moves.size < 2))
+  rivals = others.filter(other => other.moves.size < 2 or other.is_worth_more_than(short, needed))
+  rival = best_of(rivals.filter(other => other.moves.size <= found.moves.size))
+
+  // That plan is passed over only for a sliver of excess, and a real gain in balance.
+  expect found.rank() <= rival.rank()
+    or (found.score.excess - rival.score.excess < needed.excess
+      and rival.score.imbalance - found.score.imbalance >= needed.imbalance)
+}
+
+test "two moves that leave the least excess are passed over if the second visit isn't paid for" {
+  // The shed to C and the farm to B would leave 0.09 V less, but gain too little over one move.
+  circuit = circuit_of("""
+    source tx 230
+    limits 228 232
+    times day night
+    wire w 0.3 0.25 0.4 0.3
+    span tx road ABC w 0.02
+    span road end ABC w 0.14
+    span road lane AC w 0.02
+    customer barn end A 0.9 3 1
+    customer house lane A 0.9 1 0
+    customer mill road A 0.9 4 0
+    customer shed end B 0.9 0 0
+    customer farm end A 0.9 6 1
+    """)
+  expect find_plan(circuit, 2, 50).moves == [Move { tap: 4, to: :c }, Move { tap: 0, to: :b }]
+}
+
+test "what's left of a longer plan may give up a sliver of excess for a better balance" {
+  // On A the barn would leave 0.4 V less excess, and 2.1 A more imbalance. A move needs 0.8 V or
+  // 2.07 A, and moving the farm to A as well would gain neither.
+  circuit = circuit_of("""
+    source tx 230
+    limits 226 234
+    times day night
+    wire w 0.3 0.25 0.4 0.3
+    span tx end ABC w 0.22
+    span tx lane BC w 0.04
+    customer roof end C 0.9 -1 0
+    customer barn end B 0.9 4 0
+    customer farm end B 0.9 8 0
+    """)
+  expect find_plan(circuit, 2, 50).moves == [Move { tap: 1, to: :c }]
 }
 
 test "a lopsided feeder gets a plan even if each of its customers is small" {
