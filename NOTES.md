@@ -4,9 +4,22 @@
 - **What may a plan do to a customer who is already outside the limits?** The dim farm probably is,
   and one move may not be enough to cure it. For now, such a customer may stay outside, but no move
   may take them further out, or across to the other side. That can rule out a plan that would help
-  many people at a small cost to one.
+  many people at a small cost to one, and the more times of day are entered, the more it rules out.
+  The other way is to let them get a little worse, by an amount that you choose.
 - **Can "halfway through" be the middle of one move?** For now it's between any two moves, including
-  the two halves of a swap. The minutes when a service hangs disconnected aren't estimated.
+  the two halves of a swap. The minutes when a service hangs disconnected aren't estimated, and
+  a neighbour can go a volt or two outside the limits then. The other way is to check that state
+  too, which would rule out some plans.
+- **Is any gain in voltage worth any loss of balance?** For now the limits come first, so a plan may
+  double the imbalance to give one volt to a farm that stays 13 V low. The other way is to weigh
+  volts against amps or losses.
+- **Does the balance at the source's own pole matter?** For now imbalance is measured only along
+  spans with more than one phase. Customers at the source, or on a one-phase span straight from it,
+  don't count and aren't moved for balance, unless the transformer is entered as a first span. The
+  other way is to count the source's neutral current too.
+- **Is half a millivolt past a limit outside it?** For now voltages are rounded to the millivolt
+  first, so a move may leave someone at 215.9996 V with a limit of 216 V. Without that, a sweep's
+  own error could decide whether a voltage that's on a limit is inside.
 
 ## Rules that must always hold
 1. No move pushes a customer outside my voltage limits at any time of day that I entered, wherever
