@@ -3,7 +3,8 @@
 Estimates the voltages along a rural three-phase feeder, and suggests a few single-phase services to
 move to another phase, in an order that's safe to stop after any move.
 
-Build it with `stet build`, which needs Python 3.11 or later and a C compiler. Then:
+Build it with `stet build`, which needs Python 3.11 or later and a C compiler. The program
+needs the folder tmp/main.foreign beside it, and exits with 2 if that's missing. Then:
 
     tmp/main samples/creek-road.feeder
 
@@ -109,8 +110,8 @@ These are proved outright:
   from there, plus what its loads drew at the voltages before the last pass. Each voltage is that of
   the pole that feeds it, less the drops in the phase and the neutral.
 - **A plan moves nobody twice,** and has no more moves than you allowed.
-- **A move that the search tries isn't refused without cause,** which is that it's impossible,
-  changes nothing, gives no result or harms someone.
+- **The safety check refuses a move only for cause,** which is that it's impossible, changes
+  nothing, gives no result or harms someone.
 - **The verdict is the all-clear exactly when nobody ends up outside the limits.** The list that's
   made of those outside has every such customer, and no other.
 
@@ -118,11 +119,13 @@ These are only tested:
 
 - **Reading the file.** Adding each span and customer to the feeder, once it's read, is proved.
 - **That a sweep does settle** when the line can carry the load, and how close it then is to the
-  exact answer. A sweep that always gave up would satisfy the proofs.
+  exact answer. A sweep that always gave up would satisfy the proofs. It can give up on a balanced
+  line whose neutral has dozens of times a phase's impedance.
 - **Complex products, conjugates and squared magnitudes,** which the sweep shares with its claims.
   Stet's own sine, cosine and rounding are trusted.
-- **How good a plan is:** the excess, the imbalance, the search and what a move has to gain. The
-  search is compared with trying every plan on small feeders.
+- **How good a plan is:** the excess, the imbalance, which safe moves the search tries and keeps,
+  and what a move has to gain. A search that never suggested a move would satisfy the proofs. It's
+  compared with trying every plan on small feeders, and with leaving moves out of its own plans.
 - **Printing the report,** including that verdict and that list, and the exit codes.
 
 The sweep is compared with answers worked by hand. test/reference.py follows the printed plans for 60
