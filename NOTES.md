@@ -1,38 +1,37 @@
 # Notes
 
 ## Open questions for the owner
-- **What may a plan do to a customer who is already outside the limits?** The dim farm probably is,
-  and one move may not be enough to cure it. For now, such a customer may stay outside, but no move
-  may take them further out, or across to the other side. That can rule out a plan that would help
-  many people at a small cost to one, and the more times of day are entered, the more it rules out.
-  The other way is to let them get a little worse, by an amount that you choose.
-- **Can "halfway through" be the middle of one move?** For now it's between any two moves, including
-  the two halves of a swap. The minutes when a service hangs disconnected aren't estimated, and
-  a neighbour can go a volt or two outside the limits then. The other way is to check that state
-  too, which would rule out some plans.
-- **Is any gain in voltage worth any loss of balance?** For now the limits come first, so a plan may
-  double the imbalance to give one volt to a farm that stays 13 V low. The other way is to weigh
-  volts against amps or losses.
-- **Does the balance at the source's own pole matter?** For now imbalance is measured only along
-  spans with more than one phase. Customers at the source, or on a one-phase span straight from it,
-  don't count and aren't moved for balance, unless the transformer is entered as a first span. The
-  other way is to count the source's neutral current too.
-- **Is half a millivolt past a limit outside it?** For now voltages are rounded to the millivolt
-  first, so a move may leave someone at 215.9996 V with a limit of 216 V. Without that, a sweep's
-  own error could decide whether a voltage that's on a limit is inside.
+None.
 
 ## Rules that must always hold
 1. No move pushes a customer outside my voltage limits at any time of day that I entered, wherever
-   in the plan I stop. Anyone who is outside already gets no worse.
-2. Nobody is moved to a phase that doesn't reach their pole, and only single-phase services move.
+   in the plan I stop. Anyone who is outside already may stay outside, and never gets worse.
+2. Nobody is moved to a phase that doesn't reach their pole once the move is made. Only single-phase
+   services and whole spurs move, and a span with two or three phases never changes.
 3. I never see a figure from a sweep that hasn't settled, or whose source power isn't the loads plus
    the losses, within the stated tolerance.
 4. The figures after a move are for my feeder with that move and the earlier ones made, and no
    other change.
 5. A wrong conversion from Python is never used.
+6. A spur moves whole: wherever I stop, everyone on it is on the same phase, which reaches its
+   take-off pole, and the move has pushed nobody outside my limits or further outside.
+7. Nobody I keep is ever moved, alone or with a spur, and no plan cuts off more customers than I
+   allow.
 
 ## Other rules
-- A plan moves each customer at most once.
+- "Halfway through" a plan means between two moves, for spurs too. The minutes when a service or a
+  spur hangs disconnected aren't estimated, and a neighbour can go outside the limits then.
+- A spur begins with a one-phase span from a pole that two or three phases reach, which may be the
+  source's. It includes everything beyond, and a part of it is not a spur.
+- A spur moves only with `--spurs`, and never if nobody is on it. That's one move, which has to gain
+  as much as any other, however many customers it cuts off.
+- A plan moves each customer and each spur at most once.
+- A kept customer's voltages are judged like everyone's. A `keep` line may repeat a name, or name a
+  three-phase customer. One with no name is a mistake, and so is one with names that aren't
+  customers', which are all listed.
+- `--cuts N` counts one for a service, and for a spur everyone on it, even those with no load.
+  Exactly N is allowed. The search looks for the best plan within N, and doesn't cut a longer one
+  short.
 - A longer plan is chosen only if it brings the last customer inside the limits, or each extra move
   takes 5% off the starting excess or the starting imbalance. With more than 20 loads the share is
   one over their number, counting a three-phase customer as three. It's never under 0.1 V or 0.1 A.
@@ -40,10 +39,13 @@
 - No one, two or three of a plan's moves can be left out, with the rest safe in the same order, for
   less than one move has to gain. What's left after dropping such moves may be chosen over a plan
   with less excess, if it's behind by less than a move has to gain, and ahead by that on imbalance.
-- Since the voltage limits come first, a plan may raise the imbalance or the losses to reduce the
-  excess.
-- A voltage that's exactly on a limit is inside it. Each phase of a three-phase customer is judged
-  on its own.
+- The voltage limits come before balance, so a plan may raise the imbalance or the losses by any
+  amount to reduce the excess.
+- Balance at the source's own pole doesn't count, so nothing there is moved for balance, and nor is
+  a spur that takes off there. Entering the transformer as a first span makes it count.
+- Voltages are rounded to the millivolt before they're judged, so 215.9996 V meets a limit of 216 V.
+  One that's exactly on a limit is inside it. Each phase of a three-phase customer is judged on its
+  own.
 - A sweep gets 500 passes to settle. If the feeder as it stands fails that or the power check at any
   time of day, there's no report. A move that fails either is never suggested.
 - Every phase reaches the source's own pole, and a customer may be there.

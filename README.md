@@ -52,6 +52,8 @@ same one. A negative load is an export, as from solar panels.
 Plans are ranked first by their *excess*: how far customers are outside the limits, added up over
 the day. Then they're ranked by *imbalance*: the root mean square of the neutral current, over the
 times of day and along the spans that have more than one phase. Each time of day counts equally.
+Balance at the source's own pole doesn't count, so the imbalance can read 0.0 while the source's
+neutral carries current. To make it count, enter the transformer as a first span.
 
 A beam search tries every safe move, keeps the 50 best plans, and extends each of those in the same
 way. So it can find a swap whose first half makes the balance worse. With up to 25 single-phase
