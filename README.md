@@ -41,11 +41,13 @@ span     road gate AC main 0.2
 customer farm gate A 0.88 1.1 6.5    # name, pole, phase, power factor, kW at each time
 customer house road A 0.97 0.5 2.0
 customer mill road ABC 0.85 0.3 3.0  # three-phase, so it's never moved
+keep     house mill                  # customers who must not be cut off, if there are any
 ```
 
 Names are single words. Define a wire, and the span that leads to a pole, above the lines that use
 them. Several spans from one pole make a branch. Any unit of length will do, if the wires use the
-same one. A negative load is an export, as from solar panels.
+same one. A negative load is an export, as from solar panels. There may be any number of `keep`
+lines, above or below the customers that they name.
 
 ## How it chooses
 

@@ -37,6 +37,7 @@ pub type Feeder {
   pub readonly times: List<Text>,
   pub readonly poles: List<Pole>,
   pub readonly taps: List<Tap> = [],
+  pub readonly kept: Set<Text> = Set(),  // the customers who must not be cut off
 }
   claim @source_volts > 0.0
   // The source is first, and each other pole comes after the one that feeds it.
@@ -59,6 +60,7 @@ pub fn Feeder.new(
   require source_volts > 0.0
   claim identical(result.source_volts, source_volts) and identical(result.limits, limits)
   claim result.times == old times and result.poles.size == 1 and result.taps.is_empty()
+  claim result.kept.is_empty()
 
   Feeder { source_volts, limits, times, poles: [Pole { name: source, span: none }] }
 }
@@ -149,4 +151,13 @@ pub fn Feeder.add_customer(
       kilowatts: kilowatts.map(total => total / F64(phases.size)),
     })
   }
+}
+
+pub fn Feeder.keep(edit self, customer: Str) {
+  claim identical(self, Feeder { ..old self, kept: @kept })
+  claim every name: Text {
+    @kept.has(name) == (name == customer or (old @kept).has(name))
+  }
+
+  @kept.add(customer)
 }

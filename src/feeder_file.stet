@@ -12,6 +12,7 @@ table Keyword | form: Str {
   wire        | "wire NAME PHASE_R PHASE_X NEUTRAL_R NEUTRAL_X"
   span        | "span FROM TO PHASES WIRE LENGTH"
   customer    | "customer NAME POLE PHASE POWER_FACTOR KW..."
+  keep        | "keep NAME..."
 }
 
 // These ranges are far wider than any real feeder's. They keep the arithmetic from overflowing.
@@ -172,6 +173,16 @@ fn Reader.read_customer(edit self, line: Line) {
   @customers.add(name)
 }
 
+fn Reader.read_keep(edit self, line: Line) {
+  if line.words.is_empty() { fail line.malformed() }
+  unknown = Set.of(line.words.filter(name => not @customers.has(name))).keys()
+  if not unknown.is_empty() {
+    fail line.mistake("there's no customer named {unknown.join(" or ")}")
+  }
+
+  for name in line.words { @feeder.keep(name) }
+}
+
 fn Reader.wiring_mistake(self, line: Line, pole: Str, error: feeder.WiringError) -> Mistake {
   line.mistake(match error {
     :phase_missing(phase) => "phase {phase.letter} doesn't reach {pole}"
@@ -184,11 +195,16 @@ pub fn parse(text: Str) -> Feeder {
   var reader = Reader(lines)
   for line in lines {
     match line.keyword {
-      :source | :limits | :times => {}
+      :source | :limits | :times | :keep => {}
       :wire => reader.read_wire(line)
       :span => reader.read_span(line)
       :customer => reader.read_customer(line)
     }
+  }
+
+  // These come last, since a keep line may be above the customers that it names.
+  for line in lines {
+    if line.keyword == :keep { reader.read_keep(line) }
   }
 
   if reader.customers.is_empty() {

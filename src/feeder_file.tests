@@ -29,6 +29,13 @@ test "the sample is read" {
   expect feeder.poles.size == 10 and feeder.taps.size == 14
 }
 
+test "keep lines go anywhere, and may repeat a name or name a three-phase customer" {
+  others = "customer barn end A 1 1 1\ncustomer mill tx ABC 1 1 1"
+  feeder = parse("keep mill mill\n{small}\nkeep farm mill\n{others}")
+  expect feeder.kept == Set.of(["farm", "mill"])
+  expect parse(small).kept.is_empty()
+}
+
 table BadLine     | text: Str                       | message: Str {
   unknown_keyword | "pole x"                        | "pole isn't one of source, limits,"
   escape          | "wire \u{1b}[2J 1 1 1 1"        | "there's a control character"
@@ -50,6 +57,9 @@ table BadLine     | text: Str                       | message: Str {
   too_few_loads   | "customer barn end A 1 1"       | "expected one load for each of day, night"
   not_a_number    | "customer barn end A 1 1 nan"   | "a load has to be"
   huge_load       | "customer barn end A 1 1 1e300" | "a load has to be"
+  keep_nobody     | "keep # farm"                   | "expected `keep NAME...`"
+  keep_a_pole     | "keep farm end"                 | "there's no customer named end"
+  keep_strangers  | "keep Farm farm barn Farm"      | "there's no customer named Farm or barn"
 }
 
 fn mistake_in(text: Str) -> Mistake {

@@ -124,3 +124,57 @@ test "a wrong conversion on the way out prints no figures" {
   Cmath.polar.answer_next(List.filled(4, Polar { magnitude: 20.0, radians: 0.0 }))
   expect run_on(two_on_one_phase()) == 1 and printed_only_error("Python converted a phasor wrongly")
 }
+
+test "the plan goes round a kept customer, and still brings them inside the limits" {
+  feeder = """
+    keep Farm
+    source tx 240
+    limits 216 253
+    times milking evening
+    wire main 0.25 0.27 0.32 0.28
+    wire spur 0.64 0.30 0.64 0.30
+    span tx p1 ABC main 0.3
+    span p1 p2 ABC main 0.3
+    customer Farm p2 A 0.88 7 3
+    customer Piggery p1 A 0.9 9 2
+    customer Tanaka p1 C 0.97 3 3
+    keep Farm
+    """
+  expect run_on(feeder) == 0
+  expect Stdout.out == """
+    Plan
+      1. Move Piggery at pole p1 from A to B.
+
+      stage   imbalance A  mean losses kW   lowest V  highest V  customers outside
+      now            42.6           0.695  LOW 214.2      240.7                  1
+      move 1         23.9           0.302      226.8      242.5                  0
+
+      Every customer ends up within 216 to 253 V at every time entered.
+
+    Now
+      time     source kW  loads kW  losses kW        A amps  B amps        C amps  neutral amps
+      milking     20.267    19.000      1.267  82.0 @ -28.8     0.0  12.8 @ 107.9  73.2 @ -21.9
+      evening      8.123     8.000      0.123  24.1 @ -28.1     0.0  13.0 @ 106.3    17.6 @ 3.6
+
+      customer  pole  phase  milking V  evening V
+      Farm      p2    A      LOW 214.2      232.6
+      Piggery   p1    A          222.7      235.9
+      Tanaka    p1    C          240.7      238.2
+
+    After move 1: Piggery at pole p1 from A to B
+      time     source kW  loads kW  losses kW        A amps         B amps        C amps   neutral amps
+      milking     19.533    19.000      0.533  35.1 @ -28.4  42.8 @ -147.0  12.8 @ 105.7  29.0 @ -107.0
+      evening      8.071     8.000      0.071  14.5 @ -28.7   9.3 @ -145.9  13.0 @ 105.8     1.5 @ 11.0
+
+      customer  pole  phase  milking V  evening V
+      Farm      p2    A          226.8      235.0
+      Piggery   p1    B          233.4      239.2
+      Tanaka    p1    C          242.5      238.7
+
+    Checks
+      Every sweep settled to within 1e-9 of the source voltage.
+      Source power equals loads plus losses to within 0.000001 of (total load + 1 VA).
+      The largest difference was 0.000004 VA.
+
+    """
+}

@@ -13,10 +13,12 @@ pub type Plan {
   pub readonly stages: List<Estimate>,
 }
   claim @stages.size == @moves.size + 1
-  // Only a single-phase service moves, and only to a phase that reaches its pole.
+  // Only a single-phase service that isn't kept moves, and only to a phase that reaches its pole.
   claim every move in @moves { is_possible(@circuit.feeder, move) }
   // So wherever he stops, everyone's phase is there, and no three-phase service has changed.
   claim every stage in @stages { is_wired(@circuit.feeder, stage.phases) }
+  // Nor has anyone who is kept.
+  claim every stage in @stages { leaves_the_kept_alone(@circuit.feeder, stage.phases) }
   // Each stage has the moves so far, and no other change.
   claim @stages[0].phases == @circuit.feeder.taps.map(tap => tap.phase)
   claim every at in 0..@moves.size {
@@ -35,6 +37,7 @@ pub type Plan {
 spec fn is_possible(feeder: Feeder, move: Move) -> Bool {
   move.tap < feeder.taps.size
     and feeder.taps[move.tap].is_single_phase
+    and not feeder.kept.has(feeder.taps[move.tap].customer)
     and is_carried(feeder.poles, feeder.taps[move.tap].pole, move.to)
 }
 
@@ -42,6 +45,12 @@ spec fn is_wired(feeder: Feeder, phases: [Phase]) -> Bool {
   phases.size == feeder.taps.size and every at, tap in feeder.taps {
     is_carried(feeder.poles, tap.pole, phases[at])
       and (tap.is_single_phase or phases[at] == tap.phase)
+  }
+}
+
+spec fn leaves_the_kept_alone(feeder: Feeder, phases: [Phase]) -> Bool {
+  phases.size == feeder.taps.size and every at, tap in feeder.taps {
+    if feeder.kept.has(tap.customer) { phases[at] == tap.phase }
   }
 }
 
@@ -119,7 +128,7 @@ fn is_harmless(limits: Limits, before: [F64], after: [F64]) -> Bool {
   true
 }
 
-pub type Refusal = not_movable | out_of_reach | already_there | unsolved | harms_a_customer
+pub type Refusal = not_movable | kept | out_of_reach | already_there | unsolved | harms_a_customer
 
 // Returns the feeder after one more move, or fails with the reason why it mustn't be made.
 pub fn try_move(circuit: Circuit, before: Estimate, move: Move) -> Estimate {
@@ -142,6 +151,7 @@ pub fn try_move(circuit: Circuit, before: Estimate, move: Move) -> Estimate {
 
   tap = circuit.feeder.taps[move.tap]
   if not tap.is_single_phase { fail Refusal.not_movable }
+  if circuit.feeder.kept.has(tap.customer) { fail Refusal.kept }
   if not circuit.feeder.reaches(tap.pole, move.to) { fail Refusal.out_of_reach }
   if before.phases[move.tap] == move.to { fail Refusal.already_there }
 

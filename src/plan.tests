@@ -54,6 +54,14 @@ test "a move needs a single-phase service, and a new phase that reaches its pole
   plan.add(Move { tap: 3, to: :c })
 }
 
+test "a kept customer isn't moved, and is protected like anyone else" {
+  customers = ["farm end A 1 3 0", "barn end A 1 1 1", "house end B 1 0 3"]
+  var plan = Plan(circuit_of(one_span("216 253", "dawn dusk", customers) + "keep farm house"))
+  expect plan.add(Move { tap: 0, to: :c }) fails :kept
+  expect plan.add(Move { tap: 1, to: :b }) fails :harms_a_customer
+  plan.add(Move { tap: 1, to: :c })
+}
+
 test "a low customer on another branch doesn't block a move" {
   var plan = Plan(
     circuit_of(
