@@ -13,8 +13,11 @@ pub data Wire { phase_ohms: Complex, neutral_ohms: Complex }
 // The line that feeds a pole. `from` is the position of the pole that's nearer the source.
 pub data Span { from: Size, phases: List<Phase>, wire: Wire, length: F64 }
 
-// Only the source has no span.
-pub data Pole { name: Text, span: Span? }
+pub data Pole {
+  name: Text,
+  span: Span?,  // which only the source lacks. Its phases are those before any move.
+  spur: Size?,  // the position of the first pole of the spur that this one is on
+}
 
 // A load between one phase and the neutral. A single-phase customer has one tap, and a three-phase
 // customer has three, which share the load equally.
@@ -26,6 +29,9 @@ pub data Tap {
   power_factor: F64,
   kilowatts: List<F64>,  // for each time of day
 }
+
+// What one move reconnects: a service, by its tap, or a whole spur, by its first pole.
+pub type Target = service(Size) | spur(Size)
 
 pub data Limits { low: F64, high: F64 } where low < high
 
@@ -43,6 +49,14 @@ pub type Feeder {
   // The source is first, and each other pole comes after the one that feeds it.
   claim @poles.size > 0 and @poles[0].span is none
   claim every at in 1..@poles.size { @poles[at].span is some(span) and span.from < at }
+  // A spur begins at the first span from the source that has one phase, and takes in all beyond.
+  claim @poles[0].spur is none and every at in 1..@poles.size {
+    @poles[at].span is some(span)
+      and @poles[at].spur == match @poles[span.from].spur {
+        some(first) => some(first)
+        none => if span.phases.size == 1 { at } else { none }
+      }
+  }
   // Everyone starts on a phase that reaches their pole, and has a load at each time.
   claim every tap in @taps {
     tap.pole < @poles.size and is_carried(@poles, tap.pole, tap.phase)
@@ -62,7 +76,7 @@ pub fn Feeder.new(
   claim result.times == old times and result.poles.size == 1 and result.taps.is_empty()
   claim result.kept.is_empty()
 
-  Feeder { source_volts, limits, times, poles: [Pole { name: source, span: none }] }
+  Feeder { source_volts, limits, times, poles: [Pole { name: source, span: none, spur: none }] }
 }
 
 // Every span between the source and the pole carries the phase.
@@ -100,13 +114,16 @@ pub fn Feeder.add_pole(edit self, name: Str, take span: Span) {
   claim succeeds
     == every phase in (old span).phases { is_carried(old @poles, (old span).from, phase) }
   claim identical(self, Feeder { ..old self, poles: @poles })
-  claim identical(
-    @poles,
-    if succeeds { old @poles + [Pole { name, span: old span }] } else { old @poles },
-  )
+  claim @poles.size == (old @poles).size + if succeeds { 1 } else { 0 }
+  claim identical(@poles[..(old @poles).size], old @poles)
+  claim every pole in @poles[(old @poles).size..] {
+    pole.name == name and identical(pole.span, old span)
+  }
 
   @check_reach(span.from, span.phases)
-  @poles.push(Pole { name, span })
+  own_spur: Size? = if span.phases.size == 1 { @poles.size } else { none }
+  spur = @poles[span.from].spur else own_spur
+  @poles.push(Pole { name, span, spur })
 }
 
 spec fn has_its_share(tap: Tap, power_factor: F64, kilowatts: [F64]) -> Bool {
@@ -160,4 +177,34 @@ pub fn Feeder.keep(edit self, customer: Str) {
   }
 
   @kept.add(customer)
+}
+
+// A customer who is on a spur can only move with it.
+pub fn Feeder.target_of(self, tap: Size) -> Target {
+  require tap < @taps.size
+
+  if @poles[@taps[tap].pole].spur is some(first) { :spur(first) } else { :service(tap) }
+}
+
+// The taps that a move of the target cuts off, in the feeder's order. There are none for a part of
+// a spur, or for one service on it.
+pub fn Feeder.taps_of(self, target: Target) -> List<Size> {
+  if target is :service(tap) {
+    return if tap < @taps.size and @target_of(tap) == target { [tap] } else { [] }
+  }
+
+  var taps = List<Size>()
+  for tap in 0..@taps.size {
+    if @target_of(tap) == target { taps.push(tap) }
+  }
+
+  taps
+}
+
+// Where the electrician works: a service's own pole, or a spur's take-off pole.
+pub fn Feeder.pole_of(self, target: Target) -> Size {
+  match target {
+    :service(tap) => @taps[tap].pole
+    :spur(first) => @poles[first].span?.from else panic("a spur begins with a span")
+  }
 }

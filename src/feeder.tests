@@ -38,3 +38,31 @@ test "a three-phase customer's load is split over three taps" {
   expect feeder.taps.map(tap => tap.phase) == Phase.all
   expect feeder.taps.all(tap => tap.kilowatts == [3.0] and not tap.is_single_phase)
 }
+
+// Pole 3 begins a spur, which branches to poles 4 and 6. Pole 5 begins another, at the source.
+fn with_spurs() -> Feeder {
+  var feeder = tapering()
+  feeder.add_pole("ford", span_from(3, [:c]))
+  feeder.add_pole("yard", span_from(0, [:b]))
+  feeder.add_pole("bend", span_from(3, [:c]))
+  feeder
+}
+
+test "a spur begins where one phase leaves two or three, and takes in every branch beyond" {
+  feeder = with_spurs()
+  expect feeder.poles.map(pole => pole.spur) == [none, none, none, 3, 3, 5, 3]
+  expect feeder.pole_of(:spur(3)) == 2 and feeder.pole_of(:spur(5)) == 0
+}
+
+test "a spur has everyone on it, in order, and none of them has a move of their own" {
+  var feeder = with_spurs()
+  feeder.add_customer("shed", 6, [:c], 1.0, [0.0])
+  feeder.add_customer("house", 2, [:c], 1.0, [1.0])
+  feeder.add_customer("cottage", 3, [:c], 1.0, [1.0])
+  feeder.add_customer("dairy", 4, [:c], 1.0, [1.0])
+  expect feeder.taps_of(:spur(3)) == [0, 2, 3]
+
+  // The house is at the take-off pole, so it isn't on the spur.
+  expect feeder.taps_of(:service(1)) == [1] and feeder.pole_of(:service(1)) == 2
+  expect feeder.taps_of(each(Target.service(0), :spur(2), :spur(4), :spur(5))).is_empty()
+}
