@@ -179,7 +179,16 @@ pub fn Feeder.keep(edit self, customer: Str) {
   @kept.add(customer)
 }
 
-// A customer who is on a spur can only move with it.
+// Moving the target cuts off this tap. Someone on a spur has no move of their own.
+pub spec fn cuts_off(feeder: Feeder, target: Target, tap: Int) -> Bool {
+  if not 0 <= tap < feeder.taps.size { return false }
+  spur = feeder.poles[feeder.taps[tap].pole].spur
+  match target {
+    :service(own) => own == tap and spur is none
+    :spur(first) => spur == first
+  }
+}
+
 pub fn Feeder.target_of(self, tap: Size) -> Target {
   require tap < @taps.size
 
@@ -189,6 +198,11 @@ pub fn Feeder.target_of(self, tap: Size) -> Target {
 // The taps that a move of the target cuts off, in the feeder's order. There are none for a part of
 // a spur, or for one service on it.
 pub fn Feeder.taps_of(self, target: Target) -> List<Size> {
+  claim every tap in result { cuts_off(self, target, tap) }
+  claim every tap in 0..@taps.size {
+    if cuts_off(self, target, tap) { result.has(tap) }
+  }
+
   if target is :service(tap) {
     return if tap < @taps.size and @target_of(tap) == target { [tap] } else { [] }
   }

@@ -16,6 +16,28 @@ pub fn one_span(limits: Str, times: Str, customers: [Str]) -> Text {
   text
 }
 
+// Pole 3 is the spur `ridge`, and poles 4 to 6 are the spur `creek`.
+pub const road = """
+  source tx 240
+  limits 216 253
+  times milking evening
+  wire main 0.25 0.27 0.32 0.28
+  wire spur 0.64 0.30 0.64 0.30
+  span tx p1 ABC main 0.3
+  span p1 p2 ABC main 0.3
+  span p2 ridge A spur 0.1
+  span p1 creek A spur 0.1
+  span creek ford A spur 0.15
+  span creek bend A spur 0.05
+  customer Dairy ford A 0.88 5 3
+  customer Mill p1 ABC 0.85 3 1
+  customer Quarry ridge A 0.9 7 4
+  customer Tanaka p2 C 0.97 3 3
+  customer Cottage creek A 0.97 1 2
+  customer Shed bend A 0.97 0 0
+
+  """
+
 // Generated feeders are made from these, with few enough values that ties are common.
 pub type Choice = Int where 0 <= it <= 6
 pub type Load = Int where -3 <= it <= 8

@@ -1,10 +1,10 @@
 // A plan that's safe to stop anywhere. The search only proposes moves, and this module decides.
 import ./circuit { Circuit }
 import ./estimate { Estimate, volts_of }
-import ./feeder { Feeder, Limits, Phase, is_carried }
+import ./feeder { Feeder, Limits, Phase, Pole, Target, cuts_off, is_carried }
 import ./laws { Problem }
 
-pub data Move { tap: Size, to: Phase }
+pub data Move { target: Target, to: Phase }
 
 // `stages[0]` is the feeder as it stands, and `stages[n]` is the feeder after n moves.
 pub type Plan {
@@ -13,16 +13,19 @@ pub type Plan {
   pub readonly stages: List<Estimate>,
 }
   claim @stages.size == @moves.size + 1
-  // Only a single-phase service that isn't kept moves, and only to a phase that reaches its pole.
+  // Only a single-phase service or a spur with someone on it moves, and only if nobody there is
+  // kept. It goes to a phase that reaches the service's pole, or the spur's take-off pole.
   claim every move in @moves { is_possible(@circuit.feeder, move) }
   // So wherever he stops, everyone's phase is there, and no three-phase service has changed.
   claim every stage in @stages { is_wired(@circuit.feeder, stage.phases) }
   // Nor has anyone who is kept.
   claim every stage in @stages { leaves_the_kept_alone(@circuit.feeder, stage.phases) }
+  // And everyone on a spur is on the same phase.
+  claim every stage in @stages { has_whole_spurs(@circuit.feeder, stage.phases) }
   // Each stage has the moves so far, and no other change.
   claim @stages[0].phases == @circuit.feeder.taps.map(tap => tap.phase)
   claim every at in 0..@moves.size {
-    follows(@stages[at].phases, @moves[at], @stages[at + 1].phases)
+    follows(@circuit.feeder, @stages[at].phases, @moves[at], @stages[at + 1].phases)
   }
   // Each stage's figures are the ones that the sweeps give for its phases.
   claim every stage in @stages { identical(stage.circuit, @circuit) }
@@ -34,17 +37,45 @@ pub type Plan {
     }
   }
 
-spec fn is_possible(feeder: Feeder, move: Move) -> Bool {
-  move.tap < feeder.taps.size
-    and feeder.taps[move.tap].is_single_phase
-    and not feeder.kept.has(feeder.taps[move.tap].customer)
-    and is_carried(feeder.poles, feeder.taps[move.tap].pole, move.to)
+spec fn may_be_cut_off(feeder: Feeder, target: Target) -> Bool {
+  (any tap in 0..feeder.taps.size { cuts_off(feeder, target, tap) })
+    and every at, tap in feeder.taps {
+      if cuts_off(feeder, target, at) { tap.is_single_phase and not feeder.kept.has(tap.customer) }
+    }
 }
 
+// The phase reaches the spur's take-off pole.
+spec fn can_feed_spur(poles: [Pole], first: Int, phase: Phase) -> Bool {
+  0 <= first < poles.size
+    and poles[first].span is some(span)
+    and is_carried(poles, span.from, phase)
+}
+
+spec fn is_possible(feeder: Feeder, move: Move) -> Bool {
+  may_be_cut_off(feeder, move.target) and match move.target {
+    :service(tap) =>
+      tap < feeder.taps.size and is_carried(feeder.poles, feeder.taps[tap].pole, move.to)
+    :spur(first) => can_feed_spur(feeder.poles, first, move.to)
+  }
+}
+
+// A spur's spans carry whichever phase its customers are on. No other span changes.
 spec fn is_wired(feeder: Feeder, phases: [Phase]) -> Bool {
   phases.size == feeder.taps.size and every at, tap in feeder.taps {
-    is_carried(feeder.poles, tap.pole, phases[at])
-      and (tap.is_single_phase or phases[at] == tap.phase)
+    (tap.is_single_phase or phases[at] == tap.phase) and match feeder.poles[tap.pole].spur {
+      none => is_carried(feeder.poles, tap.pole, phases[at])
+      some(first) => can_feed_spur(feeder.poles, first, phases[at])
+    }
+  }
+}
+
+spec fn has_whole_spurs(feeder: Feeder, phases: [Phase]) -> Bool {
+  phases.size == feeder.taps.size and every one, tap in feeder.taps {
+    every other in 0..phases.size {
+      if feeder.poles[tap.pole].spur is some(first) and cuts_off(feeder, :spur(first), other) {
+        phases[other] == phases[one]
+      }
+    }
   }
 }
 
@@ -54,13 +85,14 @@ spec fn leaves_the_kept_alone(feeder: Feeder, phases: [Phase]) -> Bool {
   }
 }
 
-spec fn follows(before: [Phase], move: Move, after: [Phase]) -> Bool {
-  after.size == before.size
-    and move.tap < before.size
-    and before[move.tap] != move.to
-    and every tap in 0..before.size {
-      after[tap] == if tap == move.tap { move.to } else { before[tap] }
+spec fn follows(feeder: Feeder, before: [Phase], move: Move, after: [Phase]) -> Bool {
+  after.size == before.size and every tap in 0..before.size {
+    if cuts_off(feeder, move.target, tap) {
+      before[tap] != move.to and after[tap] == move.to
+    } else {
+      after[tap] == before[tap]
     }
+  }
 }
 
 spec fn is_estimate_of(circuit: Circuit, stage: Estimate) -> Bool {
@@ -132,31 +164,37 @@ pub type Refusal = not_movable | kept | out_of_reach | already_there | unsolved 
 
 // Returns the feeder after one more move, or fails with the reason why it mustn't be made.
 pub fn try_move(circuit: Circuit, before: Estimate, move: Move) -> Estimate {
-  require before.phases.size == circuit.feeder.taps.size, move.tap < before.phases.size
+  require before.phases.size == circuit.feeder.taps.size
   claim if succeeds {
     is_possible(circuit.feeder, move)
-      and follows(before.phases, move, result.phases)
+      and follows(circuit.feeder, before.phases, move, result.phases)
       and identical(result.circuit, circuit)
       and is_estimate_of(circuit, result)
       and spares_everyone(circuit.feeder.limits, before.readings, result.readings)
   }
 
   // A move that's possible and safe is never refused.
-  claim if is_possible(circuit.feeder, move)
-      and before.phases[move.tap] != move.to
-      and Estimate(circuit, before.phases.with_item_at(move.tap, move.to)) returns safe
-      and spares_everyone(circuit.feeder.limits, before.readings, safe.readings) {
-    succeeds
+  claim every phases: List<Phase> {
+    if is_possible(circuit.feeder, move)
+        and follows(circuit.feeder, before.phases, move, phases)
+        and Estimate(circuit, phases) returns safe
+        and spares_everyone(circuit.feeder.limits, before.readings, safe.readings) {
+      succeeds
+    }
   }
 
-  tap = circuit.feeder.taps[move.tap]
-  if not tap.is_single_phase { fail Refusal.not_movable }
-  if circuit.feeder.kept.has(tap.customer) { fail Refusal.kept }
-  if not circuit.feeder.reaches(tap.pole, move.to) { fail Refusal.out_of_reach }
-  if before.phases[move.tap] == move.to { fail Refusal.already_there }
+  feeder = circuit.feeder
+  taps = feeder.taps_of(move.target)
+  if taps.is_empty() or taps.any(tap => not feeder.taps[tap].is_single_phase) {
+    fail Refusal.not_movable
+  }
+
+  if taps.any(tap => feeder.kept.has(feeder.taps[tap].customer)) { fail Refusal.kept }
+  if not feeder.reaches(feeder.pole_of(move.target), move.to) { fail Refusal.out_of_reach }
+  if taps.any(tap => before.phases[tap] == move.to) { fail Refusal.already_there }
 
   var phases = copy before.phases
-  phases[move.tap] = move.to
+  for tap in taps { phases[tap] = move.to }
   after = Estimate(circuit, phases) catch _ { fail Refusal.unsolved }
   if not is_harmless(circuit.feeder.limits, before.readings, after.readings) {
     fail Refusal.harms_a_customer
@@ -176,7 +214,6 @@ pub fn Plan.new(take circuit: Circuit) -> Plan {
 }
 
 pub fn Plan.add(edit self, move: Move) {
-  require move.tap < @circuit.feeder.taps.size
   claim if succeeds { @moves == old @moves + [move] } else { identical(self, old self) }
   claim identical(@circuit, old @circuit)
 

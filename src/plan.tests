@@ -1,4 +1,4 @@
-import ./helpers { circuit_of, one_span }
+import ./helpers { circuit_of, one_span, road }
 
 fn plan_for(limits: Str, customers: [Str]) -> Plan {
   Plan(circuit_of(one_span(limits, "dawn dusk", customers)))
@@ -6,7 +6,7 @@ fn plan_for(limits: Str, customers: [Str]) -> Plan {
 
 test "a move that helps is added, with the voltages after it" {
   var plan = plan_for("216 253", ["farm end A 1 2.1 0", "barn end A 1 2.1 0"])
-  plan.add(Move { tap: 1, to: :b })
+  plan.add(Move { target: :service(1), to: :b })
   expect plan.stages.map(stage => stage.phases) == [[:a, :a], [:a, :b]]
   expect plan.stages[0].volts(0, 0) == 210.0
     and plan.stages[1].excess(plan.circuit.feeder.limits) == 0.0
@@ -14,28 +14,30 @@ test "a move that helps is added, with the voltages after it" {
 
 test "a move that helps at one time and pushes someone out at another is refused" {
   var plan = plan_for("216 253", ["farm end A 1 3 0", "barn end A 1 1 1", "house end B 1 0 3"])
-  expect plan.add(Move { tap: 1, to: :b }) fails :harms_a_customer
+  expect plan.add(Move { target: :service(1), to: :b }) fails :harms_a_customer
   expect plan.moves.is_empty()
-  plan.add(Move { tap: 1, to: :c })
+  plan.add(Move { target: :service(1), to: :c })
 }
 
 test "a move is refused if the neutral's shift lifts a bystander too high" {
   // 4.2 kW on A lifts the lamp to 235.16 V.
   customers = ["farm end A 1 2 0", "barn end B 1 2.2 0", "lamp end C 1 0 0"]
   var strict = plan_for("200 235", customers), loose = plan_for("200 240", customers)
-  expect strict.add(Move { tap: 1, to: :a }) fails :harms_a_customer
-  loose.add(Move { tap: 1, to: :a })
+  expect strict.add(Move { target: :service(1), to: :a }) fails :harms_a_customer
+  loose.add(Move { target: :service(1), to: :a })
 }
 
 test "a swap is refused if its first half is unsafe, though its end is safe" {
   var plan = plan_for("216 253", ["farm end A 1 3 3", "barn end B 1 3 3"])
   expect Estimate(plan.circuit, [:b, :a]).excess(plan.circuit.feeder.limits) == 0.0
-  expect plan.add(each(Move { tap: 0, to: :b }, Move { tap: 1, to: :a })) fails :harms_a_customer
+  expect plan.add(
+    each(Move { target: :service(0), to: :b }, Move { target: :service(1), to: :a })
+  ) fails :harms_a_customer
 }
 
 test "a move that leaves the feeder unsolved is refused" {
   var plan = plan_for("1 400", ["farm end A 1 7 0", "barn end B 1 7 0"])
-  expect plan.add(Move { tap: 1, to: :a }) fails :unsolved
+  expect plan.add(Move { target: :service(1), to: :a }) fails :unsolved
 }
 
 test "a move needs a single-phase service, and a new phase that reaches its pole" {
@@ -48,18 +50,62 @@ test "a move needs a single-phase service, and a new phase that reaches its pole
         """
     )
   )
-  expect plan.add(Move { tap: 0, to: :b }) fails :not_movable
-  expect plan.add(Move { tap: 3, to: :b }) fails :out_of_reach
-  expect plan.add(Move { tap: 3, to: :a }) fails :already_there
-  plan.add(Move { tap: 3, to: :c })
+  expect plan.add(Move { target: :service(0), to: :b }) fails :not_movable
+  expect plan.add(Move { target: :service(3), to: :b }) fails :out_of_reach
+  expect plan.add(Move { target: :service(3), to: :a }) fails :already_there
+  plan.add(Move { target: :service(3), to: :c })
 }
 
 test "a kept customer isn't moved, and is protected like anyone else" {
   customers = ["farm end A 1 3 0", "barn end A 1 1 1", "house end B 1 0 3"]
   var plan = Plan(circuit_of(one_span("216 253", "dawn dusk", customers) + "keep farm house"))
-  expect plan.add(Move { tap: 0, to: :c }) fails :kept
-  expect plan.add(Move { tap: 1, to: :b }) fails :harms_a_customer
-  plan.add(Move { tap: 1, to: :c })
+  expect plan.add(Move { target: :service(0), to: :c }) fails :kept
+  expect plan.add(Move { target: :service(1), to: :b }) fails :harms_a_customer
+  plan.add(Move { target: :service(1), to: :c })
+}
+
+test "a spur's move gives the voltages of a feeder that was built that way" {
+  var plan = Plan(circuit_of(road))
+  plan.add(Move { target: :spur(4), to: :b })
+  text = road.replace("creek A", "creek B").replace("ford A", "ford B").replace("bend A", "bend B")
+  rebuilt = Plan(circuit_of(text)).stages[0]
+  expect plan.stages[1].phases == rebuilt.phases and plan.stages[1].readings == rebuilt.readings
+}
+
+test "no part of a spur moves alone, before the spur has moved or after" {
+  var plan = Plan(circuit_of(road))
+  if each(false, true) { plan.add(Move { target: :spur(4), to: :b }) }
+  target = each(Target.service(0), :spur(5), :spur(6))
+  expect plan.add(Move { target, to: each(Phase.all) }) fails :not_movable
+}
+
+test "a spur needs someone on it, and a new phase that reaches its take-off pole" {
+  var plan = Plan(
+    circuit_of(
+      one_span("216 253", "noon", []) + """
+        span end lane AC w 0.1
+        span lane track A w 0.1
+        span lane empty A w 0.1
+        customer farm track A 1 1
+        """
+    )
+  )
+  expect plan.add(Move { target: :spur(each(0, 2, 4)), to: :c }) fails :not_movable
+  expect plan.add(Move { target: :spur(3), to: :b }) fails :out_of_reach
+  expect plan.add(Move { target: :spur(3), to: :a }) fails :already_there
+  plan.add(Move { target: :spur(3), to: :c })
+}
+
+test "one kept customer holds their whole spur, even with no load" {
+  var plan = Plan(circuit_of(road + "keep Shed"))
+  expect plan.add(Move { target: :spur(4), to: :b }) fails :kept
+  plan.add(Move { target: :spur(3), to: :b })
+}
+
+test "a spur's move is refused if it pushes out someone who isn't on it" {
+  spur = "span end track A w 0.01\ncustomer barn track A 1 1 1"
+  var plan = Plan(circuit_of(one_span("216 253", "dawn dusk", ["house end B 1 0 3"]) + spur))
+  expect plan.add(Move { target: :spur(2), to: :b }) fails :harms_a_customer
 }
 
 test "a low customer on another branch doesn't block a move" {
@@ -72,7 +118,7 @@ test "a low customer on another branch doesn't block a move" {
         """
     )
   )
-  plan.add(Move { tap: 2, to: :b })
+  plan.add(Move { target: :service(2), to: :b })
 }
 
 test "the limits are inclusive, and a reading that's outside may only come closer" {

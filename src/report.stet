@@ -81,16 +81,30 @@ fn customers_outside(feeder: Feeder, stage: Estimate) -> List<Text> {
 }
 
 fn move_text(plan: Plan, at: Size) -> Text {
+  feeder = plan.circuit.feeder
   move = plan.moves[at]
-  tap = plan.circuit.feeder.taps[move.tap]
-  pole = plan.circuit.feeder.poles[tap.pole].name
-  "{tap.customer} at pole {pole} from {plan.stages[at].phases[move.tap].letter} to {move.to.letter}"
+  name = match move.target {
+    :service(tap) => feeder.taps[tap].customer
+    :spur(first) => "spur {feeder.poles[first].name}"
+  }
+
+  pole = feeder.poles[feeder.pole_of(move.target)].name
+  from = plan.stages[at].phases[feeder.taps_of(move.target)[0]]
+  "{name} at pole {pole} from {from.letter} to {move.to.letter}"
 }
 
 fn steps(plan: Plan) -> Text {
   if plan.moves.is_empty() { return "  No moves are suggested.\n" }
+  feeder = plan.circuit.feeder
   var text = ""
-  for at in 0..plan.moves.size { text.add("  {at + 1}. Move {move_text(plan, at)}.\n") }
+  for at, move in plan.moves {
+    text.add("  {at + 1}. Move {move_text(plan, at)}.\n")
+    if move.target is :spur(_) {
+      names = feeder.taps_of(move.target).map(tap => feeder.taps[tap].customer)
+      text.add("     It cuts off {names.join(", ")}.\n")
+    }
+  }
+
   text
 }
 

@@ -3,7 +3,7 @@
 import parallel
 import ./circuit { Circuit }
 import ./estimate { Estimate }
-import ./feeder { Phase }
+import ./feeder { Phase, Target }
 import ./plan { Move, Plan, try_move }
 
 pub type Width = Int where it >= 1
@@ -26,7 +26,7 @@ type Draft { moves: List<Move>, score: Score }
 
 spec fn moves_nobody_twice(moves: [Move]) -> Bool {
   every later in 0..moves.size {
-    every earlier in 0..later { moves[earlier].tap != moves[later].tap }
+    every earlier in 0..later { moves[earlier].target != moves[later].target }
   }
 }
 
@@ -38,7 +38,10 @@ fn Draft.rank(self) -> (F64, F64) { (@score.excess, @score.imbalance) }
 
 fn phases_after(circuit: Circuit, moves: [Move]) -> List<Phase> {
   var phases = circuit.starting_phases()
-  for move in moves { phases[move.tap] = move.to }
+  for move in moves {
+    for tap in circuit.feeder.taps_of(move.target) { phases[tap] = move.to }
+  }
+
   phases
 }
 
@@ -141,8 +144,9 @@ fn Draft.extensions(self, circuit: Circuit) -> List<Draft> {
 
   var moves = List<Move>()
   for tap in 0..circuit.feeder.taps.size {
-    if @moves.any(move => move.tap == tap) { continue }
-    for to in Phase.all { moves.push(Move { tap, to }) }
+    target = Target.service(tap)
+    if @moves.any(move => move.target == target) { continue }
+    for to in Phase.all { moves.push(Move { target, to }) }
   }
 
   drafts = parallel.map(moves, move => @extended(circuit, before, move))
@@ -150,7 +154,7 @@ fn Draft.extensions(self, circuit: Circuit) -> List<Draft> {
 }
 
 fn Draft.extended(self, circuit: Circuit, before: Estimate, move: Move) -> Draft? {
-  proved require every made in @moves { made.tap != move.tap }
+  proved require every made in @moves { made.target != move.target }
   claim if result is some(draft) { draft.moves == @moves + [move] }
 
   after = try_move(circuit, before, move) catch _refusal { return none }

@@ -65,10 +65,10 @@ fn all_drafts(plan: Plan, left: Int) -> List<Draft> {
   var drafts: List<Draft> = [Draft { moves: plan.moves, score: final_score(plan) }]
   if left == 0 { return drafts }
   for tap in 0..plan.circuit.feeder.taps.size {
-    if plan.moves.any(move => move.tap == tap) { continue }
+    if plan.moves.any(move => move.target == :service(tap)) { continue }
     for to in Phase.all {
       var longer = copy plan
-      longer.add(Move { tap, to }) catch _ { continue }
+      longer.add(Move { target: :service(tap), to }) catch _ { continue }
       drafts.append(all_drafts(longer, left - 1))
     }
   }
@@ -124,7 +124,8 @@ test "two moves that leave the least excess are passed over if the second visit 
     customer shed end B 0.9 0 0
     customer farm end A 0.9 6 1
     """)
-  expect find_plan(circuit, 2, 50).moves == [Move { tap: 4, to: :c }, Move { tap: 0, to: :b }]
+  expect find_plan(circuit, 2, 50).moves
+    == [Move { target: :service(4), to: :c }, Move { target: :service(0), to: :b }]
 }
 
 test "what's left of a longer plan may give up a sliver of excess for a better balance" {
@@ -141,7 +142,7 @@ test "what's left of a longer plan may give up a sliver of excess for a better b
     customer barn end B 0.9 4 0
     customer farm end B 0.9 8 0
     """)
-  expect find_plan(circuit, 2, 50).moves == [Move { tap: 1, to: :c }]
+  expect find_plan(circuit, 2, 50).moves == [Move { target: :service(1), to: :c }]
 }
 
 test "a lopsided feeder gets a plan even if each of its customers is small" {
@@ -153,7 +154,7 @@ test "a lopsided feeder gets a plan even if each of its customers is small" {
 
 fn draft_of(move_count: Size, excess: F64, imbalance: F64) -> Draft {
   Draft {
-    moves: List.filled_by(move_count, tap => Move { tap, to: :b }),
+    moves: List.filled_by(move_count, tap => Move { target: :service(tap), to: :b }),
     score: Score { excess, imbalance },
   }
 }
@@ -212,7 +213,7 @@ fn with_dim_farm(customers: [Text]) -> Circuit {
 test "a plan doesn't end with a move that gains too little over the stage before it" {
   // Moving the shed next would gain 0.5 V, where 0.74 V is needed, and add 8 A to the imbalance.
   circuit = with_dim_farm(["barn end A 1 1 5", "shed end A 1 0.5 2", "house end C 1 0.5 5"])
-  expect find_plan(circuit, 4, 50).moves == [Move { tap: 1, to: :b }]
+  expect find_plan(circuit, 4, 50).moves == [Move { target: :service(1), to: :b }]
 }
 
 data DrawnHouse { phase: Choice, dawn: Choice, dusk: Choice }
@@ -263,11 +264,12 @@ test "whichever moves are left out of a plan, it's unsafe or loses what's worth 
 test "a move that's worth a visit is kept when a longer plan turns out to be all spare" {
   // Moving the shed and the barn to C gains 1.1 V, but neither gains the 0.73 V that's needed.
   circuit = with_dim_farm(["shed end A 1 0.5 2", "barn end A 1 0.5 2", "house end C 1 0.5 5"])
-  expect find_plan(circuit, 4, 50).moves == [Move { tap: 1, to: :b }]
+  expect find_plan(circuit, 4, 50).moves == [Move { target: :service(1), to: :b }]
 }
 
 test "moves are left out in every way, and the rest keep their order" {
-  [x, y, z] = List.filled_by(3, tap => Move { tap, to: :b }) else panic("there are three")
+  [x, y, z] =
+    List.filled_by(3, tap => Move { target: :service(tap), to: :b }) else panic("there are three")
   expect leaving_out([x, y, z], 1) == [[y, z], [x, z], [x, y]]
   expect leaving_out([x, y, z], 2) == [[z], [y], [x]]
   expect leaving_out([x, y, z], 3) == [[]] and leaving_out([x], 2).is_empty()
@@ -279,7 +281,7 @@ test "a move that gains little is kept if the next one isn't safe without it" {
   customers = ["farm end A 1 2 0", "barn end A 1 2 1.2", "pump end B 1 0 2"]
   lane = "span tx lane A w 1\ncustomer cabin lane A 1 4.2 4.2"
   circuit = circuit_of(one_span("216 253", "dawn dusk", customers) + lane)
-  moves = [Move { tap: 2, to: :c }, Move { tap: 1, to: :b }]
+  moves = [Move { target: :service(2), to: :c }, Move { target: :service(1), to: :b }]
   draft = Draft { moves, score: score_if_safe(circuit, moves) else panic("that order is safe") }
   expect draft.without_spare_moves(circuit, Score { excess: 5.0, imbalance: 99.0 }).moves == moves
 }
@@ -287,7 +289,7 @@ test "a move that gains little is kept if the next one isn't safe without it" {
 test "a swap or a ring that gains nothing is dropped, though no part of it could be" {
   circuit = circuit_of(one_span("180 260", "noon", ["x end A 1 2", "y end B 1 2", "z end C 1 2"]))
   phases: List<Phase> = each([:b, :a], [:b, :c, :a])
-  moves = List.filled_by(phases.size, tap => Move { tap, to: phases[tap] })
+  moves = List.filled_by(phases.size, tap => Move { target: :service(tap), to: phases[tap] })
   draft = Draft { moves, score: score_if_safe(circuit, moves) else panic("the limits are wide") }
   expect draft.without_spare_moves(circuit, Score { excess: 0.1, imbalance: 0.1 }).moves.is_empty()
 }
