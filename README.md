@@ -1,7 +1,7 @@
 # Even Out the Feeder
 
-Estimates the voltages along a rural three-phase feeder, and suggests a few single-phase services to
-move to another phase, in an order that's safe to stop after any move.
+Estimates the voltages along a rural three-phase feeder, and suggests a few single-phase services or
+spurs to move to another phase, in an order that's safe to stop after any move.
 
 Build it with `stet build`, which needs Python 3.11 or later and a C compiler. The program
 needs the folder tmp/main.foreign beside it, and exits with 2 if that's missing. Then:
@@ -28,6 +28,15 @@ Below that, for now and after each move, come the power, the losses, the current
 search (50). The exit code is 0 for a report, even if someone is still outside the limits, 1 if
 there's no result that can be trusted, 2 for a mistake in the file or the options, and 3 if output
 was lost.
+
+With `--spurs`, a plan may also reconnect a whole single-phase spur at its take-off pole, where it
+leaves a line of two or three phases. That's one move. A spur is named for the pole at the far end
+of its first span, and it stays where it is if anyone on it is kept.
+
+```
+  1. Move spur creek at pole p1 from A to B.
+     It cuts off Dairy, Cottage, Shed.
+```
 
 ## Describing a feeder
 

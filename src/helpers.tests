@@ -80,6 +80,25 @@ pub fn DrawnFeeder.text(self) -> Text {
   text
 }
 
+// Few drawn feeders have anyone on a spur, so these have three spurs and most customers on them.
+pub data DrawnRoad { customers: [DrawnCustomer; 6], kept: Choice, margin: Choice }
+
+pub fn DrawnRoad.text(self) -> Text {
+  margin = 2 + 2 * @margin
+  var text = "source p0 230\nlimits {230 - margin} {230 + margin}\ntimes day night\n"
+  text.add("wire w 0.3 0.25 0.4 0.3\n")
+  spans = [(0, "ABC"), (1, "A"), (2, "A"), (2, "A"), (1, "B"), (1, "AC"), (6, "A")]
+  for at, (from, phases) in spans { text.add("span p{from} p{at + 1} {phases} w 0.08\n") }
+  for at, customer in @customers {
+    phase = letter(spans[customer.pole].1, customer.phase)
+    [day, night] = customer.loads
+    text.add("customer c{at} p{customer.pole + 1} {phase} 0.9 {day} {night}\n")
+    if at + 1 == @kept { text.add("keep c{at}\n") }
+  }
+
+  text
+}
+
 // A few drawn feeders ask for more than the line can carry. If this is true they don't, since every
 // drop is then under half the source's voltage, and each pass of a sweep shrinks the error.
 pub fn is_surely_carried(circuit: Circuit) -> Bool {

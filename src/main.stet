@@ -1,4 +1,4 @@
-// even-out [--moves N] [--width N] FEEDER
+// even-out [--moves N] [--spurs] [--width N] FEEDER
 //
 // Estimates the voltages along a feeder, and prints a short plan that balances its loads.
 import cli
@@ -19,6 +19,7 @@ claim never uses Cmath except [conversions.to_rectangular, conversions.to_polar]
 data Options {
   feeder: cli.File,
   moves: Size = 4,           // the most moves that a plan may have
+  spurs: Bool,               // let a plan move whole single-phase spurs
   width: search.Width = 50,  // how many plans of each length to build on; fewer is faster
 }
 
@@ -28,7 +29,8 @@ Options is cli.Cli {
 
 fn advise(options: Options) -> Text {
   feeder = feeder_file.parse(io.read_text(options.feeder.path()))
-  report.write(search.find_plan(Circuit(feeder), options.moves, options.width))
+  allowance = search.Allowance { may_move_spurs: options.spurs }
+  report.write(search.find_plan(Circuit(feeder), options.moves, options.width, allowance))
 }
 
 // Prints the message on standard error, with any control characters escaped, and returns the code.

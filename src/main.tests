@@ -1,6 +1,6 @@
 // These tests run the real main, and the real Python, on a fake disk.
 import system { FakeDisk, FakeEnv, FakeLog, FakeStdout }
-import ./helpers { one_span }
+import ./helpers { one_span, road }
 import ./phasor { Complex, Polar }
 import ./python_cmath { Cmath }
 
@@ -175,6 +175,223 @@ test "the plan goes round a kept customer, and still brings them inside the limi
       Every sweep settled to within 1e-9 of the source voltage.
       Source power equals loads plus losses to within 0.000001 of (total load + 1 VA).
       The largest difference was 0.000004 VA.
+
+    """
+}
+
+test "a pole's name on a keep line is a mistake" {
+  expect run_on(road + "keep Dairy ford\n", ["--spurs"]) == 2
+  expect printed_only_error("line 18: there's no customer named ford")
+}
+
+test "no spur moves unless that's asked for" {
+  expect run_on(road) == 0
+  expect Stdout.out == """
+    Plan
+      No moves are suggested.
+
+      stage  imbalance A  mean losses kW   lowest V  highest V  customers outside
+      now           38.0           0.946  LOW 213.6      245.5                  2
+
+      STILL OUTSIDE 216 to 253 V: Dairy, Quarry.
+
+    Now
+      time     source kW  loads kW  losses kW        A amps        B amps        C amps  neutral amps
+      milking     20.367    19.000      1.367  72.5 @ -28.2  4.8 @ -152.9  17.7 @ 103.1  58.8 @ -19.1
+      evening     13.525    13.000      0.525  45.4 @ -25.9  1.6 @ -152.3  14.6 @ 105.1  36.2 @ -10.2
+
+      customer  pole   phase  milking V  evening V
+      Dairy     ford   A      LOW 215.6      224.8
+      Mill      p1     A          225.5      231.4
+      Mill      p1     B          245.5      243.9
+      Mill      p1     C          239.4      238.6
+      Quarry    ridge  A      LOW 213.6      225.6
+      Tanaka    p2     C          238.3      236.6
+      Cottage   creek  A          221.2      228.0
+      Shed      bend   A          221.2      228.0
+
+    Checks
+      Every sweep settled to within 1e-9 of the source voltage.
+      Source power equals loads plus losses to within 0.000001 of (total load + 1 VA).
+      The largest difference was 0.000007 VA.
+
+    """
+}
+
+test "a spur moves whole, with its branches, as one move" {
+  options: List<Text> = each(["--spurs"], ["--spurs", "--moves", "1"])
+  expect run_on(road, options) == 0
+  expect Stdout.out == """
+    Plan
+      1. Move spur creek at pole p1 from A to B.
+         It cuts off Dairy, Cottage, Shed.
+
+      stage   imbalance A  mean losses kW   lowest V  highest V  customers outside
+      now            38.0           0.946  LOW 213.6      245.5                  2
+      move 1         19.2           0.581      222.5      240.6                  0
+
+      Every customer ends up within 216 to 253 V at every time entered.
+
+    Now
+      time     source kW  loads kW  losses kW        A amps        B amps        C amps  neutral amps
+      milking     20.367    19.000      1.367  72.5 @ -28.2  4.8 @ -152.9  17.7 @ 103.1  58.8 @ -19.1
+      evening     13.525    13.000      0.525  45.4 @ -25.9  1.6 @ -152.3  14.6 @ 105.1  36.2 @ -10.2
+
+      customer  pole   phase  milking V  evening V
+      Dairy     ford   A      LOW 215.6      224.8
+      Mill      p1     A          225.5      231.4
+      Mill      p1     B          245.5      243.9
+      Mill      p1     C          239.4      238.6
+      Quarry    ridge  A      LOW 213.6      225.6
+      Tanaka    p2     C          238.3      236.6
+      Cottage   creek  A          221.2      228.0
+      Shed      bend   A          221.2      228.0
+
+    After move 1: spur creek at pole p1 from A to B
+      time     source kW  loads kW  losses kW        A amps         B amps        C amps   neutral amps
+      milking     19.835    19.000      0.835  40.0 @ -27.3  34.4 @ -147.9  17.6 @ 101.5   19.5 @ -81.5
+      evening     13.328    13.000      0.328  20.8 @ -26.7  25.1 @ -144.1  14.6 @ 103.9  11.2 @ -117.9
+
+      customer  pole   phase  milking V  evening V
+      Dairy     ford   B          226.5      230.0
+      Mill      p1     A          234.0      237.5
+      Mill      p1     B          236.0      236.4
+      Mill      p1     C          240.6      240.0
+      Quarry    ridge  A          222.5      231.9
+      Tanaka    p2     C          239.2      238.0
+      Cottage   creek  B          231.8      233.1
+      Shed      bend   B          231.8      233.1
+
+    Checks
+      Every sweep settled to within 1e-9 of the source voltage.
+      Source power equals loads plus losses to within 0.000001 of (total load + 1 VA).
+      The largest difference was 0.000007 VA.
+
+    """
+}
+
+const report_that_moves_ridge = """
+  Plan
+    1. Move spur ridge at pole p2 from A to B.
+       It cuts off Quarry.
+
+    stage   imbalance A  mean losses kW   lowest V  highest V  customers outside
+    now            38.0           0.946  LOW 213.6      245.5                  2
+    move 1         22.2           0.607      221.5      241.4                  0
+
+    Every customer ends up within 216 to 253 V at every time entered.
+
+  Now
+    time     source kW  loads kW  losses kW        A amps        B amps        C amps  neutral amps
+    milking     20.367    19.000      1.367  72.5 @ -28.2  4.8 @ -152.9  17.7 @ 103.1  58.8 @ -19.1
+    evening     13.525    13.000      0.525  45.4 @ -25.9  1.6 @ -152.3  14.6 @ 105.1  36.2 @ -10.2
+
+    customer  pole   phase  milking V  evening V
+    Dairy     ford   A      LOW 215.6      224.8
+    Mill      p1     A          225.5      231.4
+    Mill      p1     B          245.5      243.9
+    Mill      p1     C          239.4      238.6
+    Quarry    ridge  A      LOW 213.6      225.6
+    Tanaka    p2     C          238.3      236.6
+    Cottage   creek  A          221.2      228.0
+    Shed      bend   A          221.2      228.0
+
+  After move 1: spur ridge at pole p2 from A to B
+    time     source kW  loads kW  losses kW        A amps         B amps        C amps   neutral amps
+    milking     19.876    19.000      0.876  34.5 @ -26.7  40.1 @ -147.7  17.5 @ 100.0  20.6 @ -107.3
+    evening     13.339    13.000      0.339  25.1 @ -23.7  20.9 @ -146.7  14.5 @ 103.2    7.8 @ -73.4
+
+    customer  pole   phase  milking V  evening V
+    Dairy     ford   A          225.9      230.2
+    Mill      p1     A          235.4      236.6
+    Mill      p1     B          234.3      237.8
+    Mill      p1     C          240.9      239.5
+    Quarry    ridge  B          221.5      230.8
+    Tanaka    p2     C          241.4      238.6
+    Cottage   creek  A          231.2      233.3
+    Shed      bend   A          231.2      233.3
+
+  Checks
+    Every sweep settled to within 1e-9 of the source voltage.
+    Source power equals loads plus losses to within 0.000001 of (total load + 1 VA).
+    The largest difference was 0.000007 VA.
+
+  """
+
+test "another spur moves if someone on the best one is kept" {
+  expect run_on(road + "keep Shed Mill\n", ["--spurs"]) == 0
+  expect Stdout.out == report_that_moves_ridge
+}
+
+test "a service moves first, to make room for a spur" {
+  feeder = """
+    source tx 240
+    limits 216 253
+    times milking evening
+    wire main 0.25 0.27 0.32 0.28
+    wire spur 0.64 0.30 0.64 0.30
+    span tx p1 ABC main 0.3
+    span p1 p2 ABC main 0.3
+    span p2 lane AC spur 0.05
+    span lane track A spur 0.1
+    span p1 ridge A spur 0.1
+    customer Farm track A 0.9 5 6
+    customer Pump track A 0.85 1 0
+    customer Quarry ridge A 0.9 5 4
+    customer Hall p2 C 0.95 0 7
+    keep Quarry
+    """
+  expect run_on(feeder, ["--spurs"]) == 0
+  expect Stdout.out == """
+    Plan
+      1. Move Hall at pole p2 from C to B.
+      2. Move spur track at pole lane from A to C.
+         It cuts off Farm, Pump.
+
+      stage   imbalance A  mean losses kW   lowest V  highest V  customers outside
+      now            38.9           0.904  LOW 213.3      243.5                  2
+      move 1         42.2           0.968  LOW 213.3      247.8                  2
+      move 2         25.3           0.595      220.5      244.3                  0
+
+      Every customer ends up within 216 to 253 V at every time entered.
+
+    Now
+      time     source kW  loads kW  losses kW        A amps  B amps        C amps  neutral amps
+      milking     11.983    11.000      0.983  56.4 @ -27.6     0.0           0.0  56.4 @ -27.6
+      evening     17.826    17.000      0.826  49.4 @ -27.9     0.0  32.1 @ 102.5   37.6 @ 12.7
+
+      customer  pole   phase  milking V  evening V
+      Farm      track  A      LOW 213.3      222.3
+      Pump      track  A      LOW 213.3      222.3
+      Quarry    ridge  A          223.7      229.4
+      Hall      p2     C          243.5      229.3
+
+    After move 1: Hall at pole p2 from C to B
+      time     source kW  loads kW  losses kW        A amps         B amps  C amps  neutral amps
+      milking     11.983    11.000      0.983  56.4 @ -27.6            0.0     0.0  56.4 @ -27.6
+      evening     17.952    17.000      0.952  50.4 @ -25.5  31.5 @ -141.4     0.0  46.3 @ -63.2
+
+      customer  pole   phase  milking V  evening V
+      Farm      track  A      LOW 213.3      216.6
+      Pump      track  A      LOW 213.3      216.6
+      Quarry    ridge  A          223.7      226.6
+      Hall      p2     B          247.8      234.0
+
+    After move 2: spur track at pole lane from A to C
+      time     source kW  loads kW  losses kW        A amps         B amps       C amps  neutral amps
+      milking     11.597    11.000      0.597  23.7 @ -26.9            0.0  30.5 @ 92.8   27.8 @ 45.1
+      evening     17.593    17.000      0.593  18.8 @ -25.8  32.0 @ -138.5  29.3 @ 92.6  8.3 @ -178.7
+
+      customer  pole   phase  milking V  evening V
+      Farm      track  C          220.5      227.7
+      Pump      track  C          220.5      227.7
+      Quarry    ridge  A          234.0      236.2
+      Hall      p2     B          244.3      230.1
+
+    Checks
+      Every sweep settled to within 1e-9 of the source voltage.
+      Source power equals loads plus losses to within 0.000001 of (total load + 1 VA).
+      The largest difference was 0.000007 VA.
 
     """
 }

@@ -3,10 +3,13 @@
 import parallel
 import ./circuit { Circuit }
 import ./estimate { Estimate }
-import ./feeder { Phase, Target }
+import ./feeder { Feeder, Phase, Target }
 import ./plan { Move, Plan, try_move }
 
 pub type Width = Int where it >= 1
+
+// What the electrician lets a plan do.
+pub data Allowance { may_move_spurs: Bool = false }
 
 // The share of the starting excess or imbalance that makes a move worth a visit.
 const worthwhile_share = 0.05
@@ -134,8 +137,16 @@ fn Draft.improves_on(self, best: Draft, needed: Score) -> Bool {
     or (@score.pays_for(1, best.score, needed) and not best.score.pays_for(1, @score, needed))
 }
 
+// The services and spurs to try, in the order of their first customers.
+fn Allowance.targets(self, feeder: Feeder) -> List<Target> {
+  claim @may_move_spurs or every target in result { target is :service(_) }
+
+  targets = Set.of(List.filled_by(feeder.taps.size, tap => feeder.target_of(tap))).keys()
+  targets.filter(target => @may_move_spurs or target is :service(_))
+}
+
 // Every safe way to add a move to a draft. Nobody is moved twice.
-fn Draft.extensions(self, circuit: Circuit) -> List<Draft> {
+fn Draft.extensions(self, circuit: Circuit, targets: [Target]) -> List<Draft> {
   claim every draft in result { draft.moves.size == @moves.size + 1 }
 
   before = Estimate(circuit, phases_after(circuit, @moves)) catch _ {
@@ -143,8 +154,7 @@ fn Draft.extensions(self, circuit: Circuit) -> List<Draft> {
   }
 
   var moves = List<Move>()
-  for tap in 0..circuit.feeder.taps.size {
-    target = Target.service(tap)
+  for target in targets {
     if @moves.any(move => move.target == target) { continue }
     for to in Phase.all { moves.push(Move { target, to }) }
   }
@@ -180,16 +190,23 @@ fn best_distinct(circuit: Circuit, ranked: [Draft], width: Width) -> List<Draft>
   beam
 }
 
-fn propose(circuit: Circuit, start: Score, max_moves: Size, width: Width) -> List<Move> {
+fn propose(
+  circuit: Circuit,
+  start: Score,
+  max_moves: Size,
+  width: Width,
+  allowance: Allowance,
+) -> List<Move> {
   claim result.size <= max_moves and moves_nobody_twice(result)
 
   needed = gain_needed(circuit, start)
+  targets = allowance.targets(circuit.feeder)
   var best = Draft { moves: [], score: start }
   var beam: List<Draft> = [best]
   for length in 0..max_moves {
     invariant best.moves.size <= length and every draft in beam { draft.moves.size == length }
 
-    var ranked = beam.flat_map(draft => draft.extensions(circuit))
+    var ranked = beam.flat_map(draft => draft.extensions(circuit, targets))
     if ranked.is_empty() { break }
     ranked.sort_by(draft => draft.rank())
     for draft in ranked {
@@ -206,7 +223,12 @@ fn propose(circuit: Circuit, start: Score, max_moves: Size, width: Width) -> Lis
 }
 
 // `width` is how many plans of each length are kept to build on.
-pub fn find_plan(take circuit: Circuit, max_moves: Size, width: Width) -> Plan {
+pub fn find_plan(
+  take circuit: Circuit,
+  max_moves: Size,
+  width: Width,
+  allowance: Allowance = Allowance {},
+) -> Plan {
   claim if succeeds { identical(result.circuit, old circuit) }
   claim if succeeds {
     result.moves.size <= max_moves and moves_nobody_twice(result.moves)
@@ -214,7 +236,7 @@ pub fn find_plan(take circuit: Circuit, max_moves: Size, width: Width) -> Plan {
 
   var plan = Plan(circuit)
   start = score_of(plan.circuit, plan.stages[0])
-  moves = propose(plan.circuit, start, max_moves, width)
+  moves = propose(plan.circuit, start, max_moves, width, allowance)
   for at, move in moves {
     invariant plan.moves == moves[..at]
 

@@ -1,4 +1,6 @@
-import ./helpers { Choice, DrawnFeeder, circuit_of, is_surely_carried, one_span, sample_text }
+import ./helpers {
+  Choice, DrawnFeeder, DrawnRoad, circuit_of, is_surely_carried, one_span, sample_text,
+}
 
 fn plan_for(limits: Str, customers: [Str]) -> Plan {
   find_plan(circuit_of(one_span(limits, "dawn dusk", customers)), 4, 50)
@@ -61,15 +63,21 @@ test "the sample's customers are all brought inside the limits" {
 }
 
 // Every safe plan of up to `left` more moves, found without the beam.
-fn all_drafts(plan: Plan, left: Int) -> List<Draft> {
+fn all_drafts(plan: Plan, left: Int, allowance: Allowance) -> List<Draft> {
   var drafts: List<Draft> = [Draft { moves: plan.moves, score: final_score(plan) }]
   if left == 0 { return drafts }
-  for tap in 0..plan.circuit.feeder.taps.size {
-    if plan.moves.any(move => move.target == :service(tap)) { continue }
+  feeder = plan.circuit.feeder
+  var targets = List.filled_by(feeder.taps.size, tap => Target.service(tap))
+  if allowance.may_move_spurs {
+    targets += List.filled_by(feeder.poles.size, pole => Target.spur(pole))
+  }
+
+  for target in targets {
+    if plan.moves.any(move => move.target == target) { continue }
     for to in Phase.all {
       var longer = copy plan
-      longer.add(Move { target: :service(tap), to }) catch _ { continue }
-      drafts.append(all_drafts(longer, left - 1))
+      longer.add(Move { target, to }) catch _ { continue }
+      drafts.append(all_drafts(longer, left - 1, allowance))
     }
   }
 
@@ -80,11 +88,8 @@ fn best_of(drafts: [Draft]) -> Draft {
   drafts.min_by(draft => draft.rank()) else panic("there's always the plan with no moves")
 }
 
-test "on a small feeder, no safe plan is worth more than the one that's found" (
-  drawn: DrawnFeeder,
-) {
-  circuit = circuit_of(drawn.text())
-  plan = find_plan(circuit, 2, 50) catch estimate.Unsolved { reason: :not_settled, .. } {
+fn compare_with_every_plan(circuit: Circuit, allowance: Allowance) {
+  plan = find_plan(circuit, 2, 50, allowance) catch estimate.Unsolved { reason: :not_settled, .. } {
     expect not is_surely_carried(circuit)
     return
   }
@@ -92,7 +97,8 @@ test "on a small feeder, no safe plan is worth more than the one that's found" (
   expect plan.moves.size <= 2
   found = Draft { moves: plan.moves, score: final_score(plan) }
   needed = gain_needed(circuit, score_of(circuit, plan.stages[0]))
-  others = all_drafts(Plan(circuit), 2).filter(other => other.shortened(circuit, needed) is none)
+  others = all_drafts(Plan(circuit), 2, allowance)
+    .filter(other => other.shortened(circuit, needed) is none)
   for other in others {
     if other.moves.size > found.moves.size { expect not other.is_worth_more_than(found, needed) }
   }
@@ -106,6 +112,23 @@ test "on a small feeder, no safe plan is worth more than the one that's found" (
   expect found.rank() <= rival.rank()
     or (found.score.excess - rival.score.excess < needed.excess
       and rival.score.imbalance - found.score.imbalance >= needed.imbalance)
+}
+
+test "on a small feeder, no safe plan is worth more than the one that's found" (
+  drawn: DrawnFeeder,
+) {
+  compare_with_every_plan(circuit_of(drawn.text()), Allowance {})
+}
+
+test "spurs and services compete equally for a place in the plan" (drawn: DrawnRoad) {
+  compare_with_every_plan(circuit_of(drawn.text()), Allowance { may_move_spurs: true })
+}
+
+test "a spur isn't moved for a small gain, or for balance at the source's own pole" {
+  (take_off, kilowatts) = each(("end", 0.03), ("tx", 3.0))
+  spur = "span {take_off} track A w 0.1\ncustomer barn track A 1 {kilowatts}"
+  circuit = circuit_of(one_span("200 253", "noon", ["farm end A 1 3"]) + spur)
+  expect find_plan(circuit, 4, 50, Allowance { may_move_spurs: true }).moves.is_empty()
 }
 
 test "two moves that leave the least excess are passed over if the second visit isn't paid for" {
