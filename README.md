@@ -38,6 +38,10 @@ of its first span, and it stays where it is if anyone on it is kept.
      It cuts off Dairy, Cottage, Shed.
 ```
 
+`--cuts N` is the most customers that the whole plan may cut off, and without it there's no limit. A
+service counts one, and a spur counts everyone on it. To say who must not be cut off at all, put
+`keep` lines in the feeder.
+
 ## Describing a feeder
 
 ```

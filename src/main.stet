@@ -1,4 +1,4 @@
-// even-out [--moves N] [--spurs] [--width N] FEEDER
+// even-out [--moves N] [--spurs] [--cuts N] [--width N] FEEDER
 //
 // Estimates the voltages along a feeder, and prints a short plan that balances its loads.
 import cli
@@ -20,16 +20,17 @@ data Options {
   feeder: cli.File,
   moves: Size = 4,           // the most moves that a plan may have
   spurs: Bool,               // let a plan move whole single-phase spurs
+  cuts: Size?,               // the most customers that a plan may cut off
   width: search.Width = 50,  // how many plans of each length to build on; fewer is faster
 }
 
 Options is cli.Cli {
-  feeder as "FEEDER", moves as "--moves N", width as "--width N"
+  feeder as "FEEDER", moves as "--moves N", cuts as "--cuts N", width as "--width N"
 }
 
 fn advise(options: Options) -> Text {
   feeder = feeder_file.parse(io.read_text(options.feeder.path()))
-  allowance = search.Allowance { may_move_spurs: options.spurs }
+  allowance = search.Allowance { may_move_spurs: options.spurs, max_cuts: options.cuts }
   report.write(search.find_plan(Circuit(feeder), options.moves, options.width, allowance))
 }
 

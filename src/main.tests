@@ -219,7 +219,7 @@ test "no spur moves unless that's asked for" {
 }
 
 test "a spur moves whole, with its branches, as one move" {
-  options: List<Text> = each(["--spurs"], ["--spurs", "--moves", "1"])
+  options: List<Text> = each(["--spurs"], ["--spurs", "--moves", "1"], ["--spurs", "--cuts", "3"])
   expect run_on(road, options) == 0
   expect Stdout.out == """
     Plan
@@ -394,4 +394,80 @@ test "a service moves first, to make room for a spur" {
       The largest difference was 0.000007 VA.
 
     """
+}
+
+test "a smaller spur moves if the best one cuts off too many, counting those with no load" {
+  expect run_on(road, ["--spurs", "--cuts", each("1", "2")]) == 0
+  expect Stdout.out == report_that_moves_ridge
+}
+
+test "a plan may cut off exactly as many as are allowed, on a spur from a two-phase line" {
+  feeder = """
+    source tx 240
+    limits 216 253
+    times milking evening
+    wire main 0.25 0.27 0.32 0.28
+    wire spur 0.64 0.30 0.64 0.30
+    span tx p1 ABC main 0.5
+    span p1 lane AC spur 0.05
+    span lane track A spur 0.1
+    span p1 ridge A spur 0.1
+    customer Farm track A 0.9 6 3
+    customer Pump track A 0.85 1 0
+    customer Quarry ridge A 0.9 7 4
+    customer Orchard p1 C 0.95 1 1
+    keep Quarry Orchard
+    """
+  expect run_on(feeder, ["--spurs", "--moves", "1", "--cuts", "2"]) == 0
+  expect Stdout.out == """
+    Plan
+      1. Move spur track at pole lane from A to C.
+         It cuts off Farm, Pump.
+
+      stage   imbalance A  mean losses kW   lowest V  highest V  customers outside
+      now            54.6           1.229  LOW 203.7      243.8                  3
+      move 1         28.3           0.588      219.4      234.1                  0
+
+      Every customer ends up within 216 to 253 V at every time entered.
+
+    Now
+      time     source kW  loads kW  losses kW        A amps  B amps       C amps  neutral amps
+      milking     17.050    15.000      2.050  76.1 @ -28.6     0.0  4.3 @ 105.2  73.2 @ -26.1
+      evening      8.408     8.000      0.408  34.6 @ -27.0     0.0  4.4 @ 103.3  32.0 @ -21.0
+
+      customer  pole   phase  milking V  evening V
+      Farm      track  A      LOW 203.7      224.5
+      Pump      track  A      LOW 203.7      224.5
+      Quarry    ridge  A      LOW 206.5      224.9
+      Orchard   p1     C          243.8      240.5
+
+    After move 1: spur track at pole lane from A to C
+      time     source kW  loads kW  losses kW        A amps  B amps       C amps  neutral amps
+      milking     15.948    15.000      0.948  34.0 @ -28.2     0.0  40.3 @ 94.7   35.9 @ 42.1
+      evening      8.229     8.000      0.229  19.1 @ -27.0     0.0  18.9 @ 96.3   18.0 @ 34.2
+
+      customer  pole   phase  milking V  evening V
+      Farm      track  C          219.4      231.0
+      Pump      track  C          219.4      231.0
+      Quarry    ridge  A          228.6      233.1
+      Orchard   p1     C          227.0      234.1
+
+    Checks
+      Every sweep settled to within 1e-9 of the source voltage.
+      Source power equals loads plus losses to within 0.000001 of (total load + 1 VA).
+      The largest difference was 0.000011 VA.
+
+    """
+}
+
+test "a service counts as one cut, without --spurs too" {
+  (cuts, first_line) = each(("0", "No moves are suggested."), ("1", "1. Move farm "))
+  expect run_on(two_on_one_phase(), ["--cuts", cuts]) == 0
+  expect Stdout.out.starts_with("Plan\n  {first_line}")
+}
+
+test "a bad --cuts is refused like a bad --moves" {
+  option = each("--moves", "--cuts")
+  expect run_on(road, [option, each("-1", "1.5", "few", "", "99999999999999999999")]) == 2
+  expect Stdout.out.is_empty() and Log.lines[0].contains(option)
 }

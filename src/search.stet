@@ -9,7 +9,10 @@ import ./plan { Move, Plan, try_move }
 pub type Width = Int where it >= 1
 
 // What the electrician lets a plan do.
-pub data Allowance { may_move_spurs: Bool = false }
+pub data Allowance {
+  may_move_spurs: Bool = false,
+  max_cuts: Size? = none,  // the most customers that the whole plan may cut off
+}
 
 // The share of the starting excess or imbalance that makes a move worth a visit.
 const worthwhile_share = 0.05
@@ -145,17 +148,26 @@ fn Allowance.targets(self, feeder: Feeder) -> List<Target> {
   targets.filter(target => @may_move_spurs or target is :service(_))
 }
 
+fn count_cuts(feeder: Feeder, moves: [Move]) -> Int {
+  moves.sum(move => feeder.taps_of(move.target).size)
+}
+
 // Every safe way to add a move to a draft. Nobody is moved twice.
-fn Draft.extensions(self, circuit: Circuit, targets: [Target]) -> List<Draft> {
+fn Draft.extensions(self, circuit: Circuit, allowance: Allowance) -> List<Draft> {
   claim every draft in result { draft.moves.size == @moves.size + 1 }
 
   before = Estimate(circuit, phases_after(circuit, @moves)) catch _ {
     panic("a draft has been solved before")
   }
 
+  cuts = count_cuts(circuit.feeder, @moves)
   var moves = List<Move>()
-  for target in targets {
+  for target in allowance.targets(circuit.feeder) {
     if @moves.any(move => move.target == target) { continue }
+    if allowance.max_cuts is some(most) and cuts + circuit.feeder.taps_of(target).size > most {
+      continue
+    }
+
     for to in Phase.all { moves.push(Move { target, to }) }
   }
 
@@ -200,13 +212,12 @@ fn propose(
   claim result.size <= max_moves and moves_nobody_twice(result)
 
   needed = gain_needed(circuit, start)
-  targets = allowance.targets(circuit.feeder)
   var best = Draft { moves: [], score: start }
   var beam: List<Draft> = [best]
   for length in 0..max_moves {
     invariant best.moves.size <= length and every draft in beam { draft.moves.size == length }
 
-    var ranked = beam.flat_map(draft => draft.extensions(circuit, targets))
+    var ranked = beam.flat_map(draft => draft.extensions(circuit, allowance))
     if ranked.is_empty() { break }
     ranked.sort_by(draft => draft.rank())
     for draft in ranked {

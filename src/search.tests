@@ -62,6 +62,16 @@ test "the sample's customers are all brought inside the limits" {
   expect plan.stages[0].excess(plan.circuit.feeder.limits) > 0.0 and final_score(plan).excess == 0.0
 }
 
+// The customers who end up on another phase.
+fn count_moved(plan: Plan) -> Int {
+  var count = 0
+  for tap, phase in plan.stages[plan.moves.size].phases {
+    if phase != plan.stages[0].phases[tap] { count += 1 }
+  }
+
+  count
+}
+
 // Every safe plan of up to `left` more moves, found without the beam.
 fn all_drafts(plan: Plan, left: Int, allowance: Allowance) -> List<Draft> {
   var drafts: List<Draft> = [Draft { moves: plan.moves, score: final_score(plan) }]
@@ -77,6 +87,7 @@ fn all_drafts(plan: Plan, left: Int, allowance: Allowance) -> List<Draft> {
     for to in Phase.all {
       var longer = copy plan
       longer.add(Move { target, to }) catch _ { continue }
+      if allowance.max_cuts is some(most) and count_moved(longer) > most { continue }
       drafts.append(all_drafts(longer, left - 1, allowance))
     }
   }
@@ -95,6 +106,7 @@ fn compare_with_every_plan(circuit: Circuit, allowance: Allowance) {
   }
 
   expect plan.moves.size <= 2
+  if allowance.max_cuts is some(most) { expect count_moved(plan) <= most }
   found = Draft { moves: plan.moves, score: final_score(plan) }
   needed = gain_needed(circuit, score_of(circuit, plan.stages[0]))
   others = all_drafts(Plan(circuit), 2, allowance)
@@ -122,6 +134,19 @@ test "on a small feeder, no safe plan is worth more than the one that's found" (
 
 test "spurs and services compete equally for a place in the plan" (drawn: DrawnRoad) {
   compare_with_every_plan(circuit_of(drawn.text()), Allowance { may_move_spurs: true })
+}
+
+test "no plan within the cuts allowed is worth more than the one that's found" (
+  drawn: DrawnRoad,
+  max_cuts: Choice,
+) {
+  compare_with_every_plan(circuit_of(drawn.text()), Allowance { may_move_spurs: true, max_cuts })
+}
+
+test "half of a swap isn't suggested when only one cut is allowed" {
+  circuit = circuit_of(one_span("180 260", "dawn dusk", needs_a_swap))
+  expect find_plan(circuit, 4, 50, Allowance { max_cuts: 1 }).moves.is_empty()
+  expect find_plan(circuit, 4, 50, Allowance { max_cuts: 2 }).moves.size == 2
 }
 
 test "a spur isn't moved for a small gain, or for balance at the source's own pole" {
