@@ -76,6 +76,9 @@ customers it tries every safe plan of one or two moves. Beyond that it may miss 
 move has to be worth the visit, and NOTES.md says what that takes. Moves that the best plan can
 safely do without, at a smaller loss than that, are dropped from it.
 
+With `--cuts`, only moves that fit are tried. A plan is then kept unless 50 better ones have as many
+cuts left, so that large spurs don't crowd out several small moves that do more together.
+
 On four cores, 40 customers on 40 poles took 0.1 s, 200 took 2.4 s and 500 took 17 s, with 4, 6 and
 8 times of day. The time grows in step with `--width`.
 

@@ -183,19 +183,41 @@ fn Draft.extended(self, circuit: Circuit, before: Estimate, move: Move) -> Draft
   Draft { moves: @moves + [move], score: score_of(circuit, after) }
 }
 
+// How many more customers a draft may cut off, up to the most that its later moves could use.
+fn Draft.cuts_left(self, feeder: Feeder, allowance: Allowance, usable: Int) -> Int {
+  most = allowance.max_cuts else return usable
+  min(most - count_cuts(feeder, @moves), usable)
+}
+
+// A draft is kept unless `width` better ones have as many cuts left. Otherwise large spurs would
+// fill the beam with drafts that can't afford another move.
+//
 // The same moves in another order score the same. The sort is stable, so the order that's kept is
 // the one that was best before its last move.
-fn best_distinct(circuit: Circuit, ranked: [Draft], width: Width) -> List<Draft> {
+fn best_distinct(
+  circuit: Circuit,
+  ranked: [Draft],
+  width: Width,
+  cuts_left: fn(Draft) -> Int,
+) -> List<Draft> {
   claim every kept in result {
     any draft in ranked { draft.moves == kept.moves }
   }
 
   var beam = List<Draft>(), seen = Set<List<Phase>>()
+  var counts_by_cuts_left = Map<Int, Int>()
   for draft in ranked {
-    if beam.size == width { break }
+    left = cuts_left(draft)
+    var rivals = 0
+    for other_left, count in counts_by_cuts_left {
+      if other_left >= left { rivals += count }
+    }
+
+    if rivals >= width { continue }
     phases = phases_after(circuit, draft.moves)
     if seen.has(phases) { continue }
     seen.add(phases)
+    counts_by_cuts_left.increment(left)
     beam.push(draft)
   }
 
@@ -212,6 +234,9 @@ fn propose(
   claim result.size <= max_moves and moves_nobody_twice(result)
 
   needed = gain_needed(circuit, start)
+  feeder = circuit.feeder
+  targets = allowance.targets(feeder)
+  largest_cut = targets.map(target => feeder.taps_of(target).size).max() else return []
   var best = Draft { moves: [], score: start }
   var beam: List<Draft> = [best]
   for length in 0..max_moves {
@@ -227,7 +252,9 @@ fn propose(
       if best.moves.size > length { break }
     }
 
-    beam = best_distinct(circuit, ranked, width)
+    usable = (min(max_moves, targets.size) - length - 1) * largest_cut
+    beam =
+      best_distinct(circuit, ranked, width, draft => draft.cuts_left(feeder, allowance, usable))
   }
 
   best.moves

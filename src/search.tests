@@ -149,6 +149,25 @@ test "half of a swap isn't suggested when only one cut is allowed" {
   expect find_plan(circuit, 4, 50, Allowance { max_cuts: 2 }).moves.size == 2
 }
 
+test "a spur that uses up the cuts doesn't crowd out two services that do more" {
+  customers = ["x end A 1 2", "y end A 1 2"]
+  spur = "span end track A w 0.01\ncustomer farm track A 1 2.5\ncustomer shed track A 1 0"
+  circuit = circuit_of(one_span("180 260", "noon", customers) + spur)
+  allowance = Allowance { may_move_spurs: true, max_cuts: 2 }
+  expect find_plan(circuit, 1, 1, allowance).moves.map(move => move.target) == [:spur(2)]
+  expect find_plan(circuit, each(2, 1 << 56), 1, allowance).moves.map(move => move.target)
+    == [:service(0), :service(1)]
+}
+
+test "more cuts than any plan could use change nothing, even in a narrow search" (
+  drawn: DrawnRoad,
+) {
+  circuit = circuit_of(drawn.text())
+  free = find_plan(circuit, 3, 1, Allowance { may_move_spurs: true })
+  expect find_plan(circuit, 3, 1, Allowance { may_move_spurs: true, max_cuts: 18 }).moves
+    == free.moves
+}
+
 test "a spur isn't moved for a small gain, or for balance at the source's own pole" {
   (take_off, kilowatts) = each(("end", 0.03), ("tx", 3.0))
   spur = "span {take_off} track A w 0.1\ncustomer barn track A 1 {kilowatts}"
