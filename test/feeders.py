@@ -32,9 +32,18 @@ class Feeder:
     times: int
     spans: list
     customers: list
+    kept: tuple = ()
 
     def reaching(self, pole):
         return self.spans[pole - 1].phases if pole else "ABC"
+
+    def beyond(self, pole):
+        """The pole, and every pole that's fed through it."""
+        poles = {pole}
+        for span in self.spans:
+            if span.start in poles:
+                poles.add(span.end)
+        return poles
 
     def text(self):
         lines = [
@@ -48,10 +57,11 @@ class Feeder:
         for c in self.customers:
             loads = " ".join(map(str, c.kilowatts))
             lines.append(f"customer {c.name} p{c.pole} {c.phases} {c.power_factor} {loads}")
+        lines += [f"keep {name}" for name in self.kept]
         return "\n".join(lines) + "\n"
 
 
-def invent(rng, poles, customers, times):
+def invent(rng, poles, customers, times, has_many_spurs=False):
     """Phase A is overused. Spans and loads shrink as they multiply, so the voltage drop stays realistic."""
     margin = rng.choice([4, 8, 16])
     feeder = Feeder(SOURCE_VOLTS - margin, SOURCE_VOLTS + margin, times, [], [])
@@ -61,6 +71,8 @@ def invent(rng, poles, customers, times):
         phases = feeder.reaching(start)
         if end > trunk and len(phases) > 1 and rng.random() < 0.5:
             phases = phases.replace(rng.choice(phases), "")
+        if has_many_spurs and end > trunk and rng.random() < 0.7:
+            phases = rng.choice(phases + phases[0])
         wire = "main" if end <= trunk else "spur"
         feeder.spans.append(Span(start, end, phases, wire, rng.uniform(0.3, 1.5) / poles))
     for number in range(customers):

@@ -10,11 +10,13 @@ from feeders import invent
 
 
 def run(size, *options):
+    feeder = invent(random.Random(1), poles=size, customers=size, times=6, has_many_spurs="--spurs" in options)
     with open("feeder", "w") as file:
-        file.write(invent(random.Random(1), poles=size, customers=size, times=6).text())
+        file.write(feeder.text())
     command = [os.environ["PROGRAM"], *options, "feeder"]
     return subprocess.run(command, check=True, capture_output=True, text=True).stdout
 
 
 assert "After move 4" in run(200)
+assert "Move spur" in run(200, "--spurs", "--cuts", "8")
 assert "c19999" in run(20_000, "--moves", "0")

@@ -146,12 +146,28 @@ def check_verdict(feeder, verdict, outside):
         assert verdict == f"  Every customer ends up within {limits} at every time entered."
 
 
-def check(feeder):
-    """Returns the number of moves in the feeder's plan."""
+def reconnect_spur(feeder, first, take_off, old, new):
+    """Rewires every span of the spur, and returns the names of everyone on it."""
+    assert feeder.spans[first - 1].start == take_off and len(feeder.reaching(take_off)) > 1
+    poles = feeder.beyond(first)
+    for span in feeder.spans:
+        if span.end in poles:
+            assert span.phases == old
+            span.phases = new
+    return [customer.name for customer in feeder.customers if customer.pole in poles]
+
+
+def check(feeder, may_move_spurs=False, max_cuts=None):
+    """Returns what each move in the feeder's plan reconnects."""
     with open("feeder", "w") as file:
         file.write(feeder.text())
-    report = subprocess.run([os.environ["PROGRAM"], "feeder"], check=True, capture_output=True, text=True).stdout
-    moves = re.findall(r"\d\. Move (\S+) at pole p(\d+) from (\w) to (\w)\.", report)
+    command = [os.environ["PROGRAM"], "feeder"]
+    if may_move_spurs:
+        command += ["--spurs"]
+    if max_cuts is not None:
+        command += ["--cuts", str(max_cuts)]
+    report = subprocess.run(command, check=True, capture_output=True, text=True).stdout
+    moves = re.findall(r"\d\. Move (.+) at pole p(\d+) from (\w) to (\w)\.(?:\n {5}It cuts off (.+)\.)?", report)
     top, now, *stages = re.split(r"^(?:Now|After move)", report, flags=re.MULTILINE)
     _, overview, verdict, _ = top.split("\n\n")
     _, first_summary, *summaries = cells(overview)
@@ -160,21 +176,44 @@ def check(feeder):
     phases = {customer.name: customer.phases for customer in feeder.customers}
     poles = {customer.name: customer.pole for customer in feeder.customers}
     before, outside = check_stage(network, phases, now, first_summary)
-    for (name, pole, old, new), printed, summary in zip(moves, stages, summaries, strict=True):
-        assert phases[name] == old and poles[name] == int(pole) and new in feeder.reaching(poles[name])
-        assert printed.splitlines()[0].endswith(f": {name} at pole p{pole} from {old} to {new}")
-        phases[name] = new
+    cut_off = []
+    for (target, pole, old, new, listed), printed, summary in zip(moves, stages, summaries, strict=True):
+        assert new != old and new in feeder.reaching(int(pole))
+        assert printed.splitlines()[0].endswith(f": {target} at pole p{pole} from {old} to {new}")
+        if target.startswith("spur "):
+            names = reconnect_spur(feeder, int(target.removeprefix("spur p")), int(pole), old, new)
+            assert may_move_spurs and names == listed.split(", ")
+            network = Network(feeder)
+        else:
+            names = [target]
+            assert poles[target] == int(pole) and not listed
+        for name in names:
+            assert phases[name] == old and name not in feeder.kept and name not in cut_off
+            phases[name] = new
+        cut_off += names
         after, outside = check_stage(network, phases, printed, summary)
         for was, volts in zip(before, after, strict=True):
             assert min(was, feeder.low) - MILLIVOLT <= volts <= max(was, feeder.high) + MILLIVOLT
         before = after
     check_verdict(feeder, verdict, outside)
-    return len(moves)
+    assert max_cuts is None or len(cut_off) <= max_cuts
+    return [target for target, *_ in moves]
 
 
 total = 0
 for seed in range(60):
     print("seed", seed)
-    total += check(invent(random.Random(seed), poles=8, customers=10, times=3))
+    total += len(check(invent(random.Random(seed), poles=8, customers=10, times=3)))
 assert total >= 60, f"only {total} moves were proposed, so little was checked"
 print(total, "moves checked")
+
+targets = []
+for seed in range(60):
+    print("seed", seed, "with spurs")
+    rng = random.Random(seed)
+    feeder = invent(rng, poles=10, customers=14, times=3, has_many_spurs=True)
+    feeder.kept = tuple(customer.name for customer in rng.sample(feeder.customers, seed % 3))
+    targets += check(feeder, may_move_spurs=True, max_cuts=rng.choice([None, None, 1, 2, 3, 5]))
+spurs = sum(target.startswith("spur ") for target in targets)
+assert spurs >= 20, f"only {spurs} spurs were moved, so little was checked"
+print(len(targets), "more moves checked, and", spurs, "were of spurs")
