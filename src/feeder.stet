@@ -88,6 +88,22 @@ pub spec fn is_carried(poles: [Pole], pole: Int, phase: Phase) -> Bool {
   span.from < pole and span.phases.has(phase) and is_carried(poles, span.from, phase)
 }
 
+// Only the one phase of a spur's first span reaches a pole on it, and that reaches its take-off
+// pole.
+pub proof fn spur_has_one_phase(feeder: Feeder, pole: Size, phase: Phase) {
+  require is_carried(feeder.poles, pole, phase)
+  claim if feeder.poles[pole].spur is some(first) {
+    first <= pole
+      and feeder.poles[first].span is some(span)
+      and span.phases == [phase]
+      and is_carried(feeder.poles, span.from, phase)
+  }
+
+  decreases pole
+
+  if feeder.poles[pole].span is some(span) { spur_has_one_phase(feeder, span.from, phase) }
+}
+
 pub fn Feeder.reaches(self, pole: Size, phase: Phase) -> Bool {
   claim result == is_carried(@poles, pole, phase)
 

@@ -1,7 +1,7 @@
 // A plan that's safe to stop anywhere. The search only proposes moves, and this module decides.
 import ./circuit { Circuit }
 import ./estimate { Estimate, volts_of }
-import ./feeder { Feeder, Limits, Phase, Pole, Target, cuts_off, is_carried }
+import ./feeder { Feeder, Limits, Phase, Pole, Target, cuts_off, is_carried, spur_has_one_phase }
 import ./laws { Problem }
 
 pub data Move { target: Target, to: Phase }
@@ -194,13 +194,41 @@ pub fn try_move(circuit: Circuit, before: Estimate, move: Move) -> Estimate {
   if taps.any(tap => before.phases[tap] == move.to) { fail Refusal.already_there }
 
   var phases = copy before.phases
-  for tap in taps { phases[tap] = move.to }
+  for done, tap in taps {
+    invariant phases.size == before.phases.size and every at in 0..phases.size {
+      phases[at] == if taps[..done].has(at) { move.to } else { before.phases[at] }
+    }
+
+    phases[tap] = move.to
+  }
+
+  prove is_possible(feeder, move)
+  prove follows(feeder, before.phases, move, phases)
+  prove every other: List<Phase> {
+    if follows(feeder, before.phases, move, other) { other == phases }
+  }
+
   after = Estimate(circuit, phases) catch _ { fail Refusal.unsolved }
   if not is_harmless(circuit.feeder.limits, before.readings, after.readings) {
     fail Refusal.harms_a_customer
   }
 
   after
+}
+
+proof fn starts_wired(feeder: Feeder) {
+  spec phases = feeder.taps.map(tap => tap.phase)
+  claim is_wired(feeder, phases) and has_whole_spurs(feeder, phases)
+
+  prove every tap in feeder.taps {
+    if feeder.poles[tap.pole].spur is some(first) {
+      can_feed_spur(feeder.poles, first, tap.phase)
+        and feeder.poles[first].span is some(span)
+        and span.phases == [tap.phase]
+    }
+  } by {
+    spur_has_one_phase(feeder, tap.pole, tap.phase)
+  }
 }
 
 // The plan with no moves.
@@ -210,6 +238,7 @@ pub fn Plan.new(take circuit: Circuit) -> Plan {
   }
 
   start = Estimate(circuit, circuit.starting_phases())
+  proof starts_wired(circuit.feeder)
   Plan { circuit, moves: [], stages: [start] }
 }
 
