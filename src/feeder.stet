@@ -205,6 +205,16 @@ pub spec fn cuts_off(feeder: Feeder, target: Target, tap: Int) -> Bool {
   }
 }
 
+// How many of the taps before `end` are cut off by moving the target.
+pub spec fn headcount(feeder: Feeder, target: Target, end: Int) -> Int {
+  claim result >= 0
+  claim if target is :service(tap) { result == Int(tap < end and cuts_off(feeder, target, tap)) }
+  decreases max(end, 0)
+
+  if end <= 0 { return 0 }
+  headcount(feeder, target, end - 1) + Int(cuts_off(feeder, target, end - 1))
+}
+
 pub fn Feeder.target_of(self, tap: Size) -> Target {
   require tap < @taps.size
 
@@ -214,6 +224,7 @@ pub fn Feeder.target_of(self, tap: Size) -> Target {
 // The taps that a move of the target cuts off, in the feeder's order. There are none for a part of
 // a spur, or for one service on it.
 pub fn Feeder.taps_of(self, target: Target) -> List<Size> {
+  claim result.size == headcount(self, target, @taps.size)
   claim every tap in result { cuts_off(self, target, tap) }
   claim every tap in 0..@taps.size {
     if cuts_off(self, target, tap) { result.has(tap) }

@@ -2,6 +2,7 @@
 // plan that got worse can stay in the beam, which is how the first half of a swap survives.
 import parallel
 import ./circuit { Circuit }
+import ./cuts { a_move_adds_its_own, count_cuts, fewer_moves_cut_no_more, number_cut_off }
 import ./estimate { Estimate }
 import ./feeder { Feeder, Phase, Target }
 import ./plan { Move, Plan, try_move }
@@ -12,6 +13,13 @@ pub type Width = Int where it >= 1
 pub data Allowance {
   may_move_spurs: Bool = false,
   max_cuts: Size? = none,  // the most customers that the whole plan may cut off
+}
+
+spec fn Allowance.permits(self, feeder: Feeder, moves: [Move]) -> Bool {
+  (@may_move_spurs or every move in moves { move.target is :service(_) }) and match @max_cuts {
+    some(most) => number_cut_off(feeder, moves, feeder.taps.size) <= most
+    none => true
+  }
 }
 
 // The share of the starting excess or imbalance that makes a move worth a visit.
@@ -107,6 +115,9 @@ fn is_safe(circuit: Circuit, moves: [Move]) -> Bool {
 // The best safe draft that leaves out some moves that aren't worth their visits, if there is one.
 fn Draft.shortened(self, circuit: Circuit, needed: Score) -> Draft? {
   claim if result is some(draft) { draft.moves.size < @moves.size }
+  claim if result is some(draft) {
+    every move in draft.moves { @moves.has(move) }
+  }
 
   for count in 1..=max_left_out {
     var drafts = List<Draft>()
@@ -128,6 +139,7 @@ fn Draft.shortened(self, circuit: Circuit, needed: Score) -> Draft? {
 // nothing else.
 fn Draft.without_spare_moves(self, circuit: Circuit, needed: Score) -> Draft {
   claim result.moves.size <= @moves.size
+  claim every move in result.moves { @moves.has(move) }
 
   shorter = @shortened(circuit, needed) else return self
   shorter.without_spare_moves(circuit, needed)
@@ -148,29 +160,50 @@ fn Allowance.targets(self, feeder: Feeder) -> List<Target> {
   targets.filter(target => @may_move_spurs or target is :service(_))
 }
 
-fn count_cuts(feeder: Feeder, moves: [Move]) -> Int {
-  moves.sum(move => feeder.taps_of(move.target).size)
+// Every move that may follow those that were made. Nobody is moved twice.
+fn Allowance.next_moves(self, feeder: Feeder, made: [Move]) -> List<Move> {
+  claim every move in result {
+    every earlier in made { earlier.target != move.target }
+  }
+
+  claim if @permits(feeder, made) {
+    every move in result { @permits(feeder, made + [move]) }
+  }
+
+  used = count_cuts(feeder, made)
+  var moves = List<Move>()
+  for target in @targets(feeder) {
+    invariant if @permits(feeder, made) {
+      every move in moves { @permits(feeder, made + [move]) }
+    }
+
+    if made.any(move => move.target == target) { continue }
+    if @max_cuts is some(most) and used + feeder.taps_of(target).size > most { continue }
+    for to in Phase.all {
+      invariant if @permits(feeder, made) {
+        every move in moves { @permits(feeder, made + [move]) }
+      }
+
+      proof a_move_adds_its_own(feeder, made, Move { target, to }, feeder.taps.size)
+      moves.push(Move { target, to })
+    }
+  }
+
+  moves
 }
 
-// Every safe way to add a move to a draft. Nobody is moved twice.
+// Every safe way to add a move to a draft.
 fn Draft.extensions(self, circuit: Circuit, allowance: Allowance) -> List<Draft> {
   claim every draft in result { draft.moves.size == @moves.size + 1 }
+  claim if allowance.permits(circuit.feeder, @moves) {
+    every draft in result { allowance.permits(circuit.feeder, draft.moves) }
+  }
 
   before = Estimate(circuit, phases_after(circuit, @moves)) catch _ {
     panic("a draft has been solved before")
   }
 
-  cuts = count_cuts(circuit.feeder, @moves)
-  var moves = List<Move>()
-  for target in allowance.targets(circuit.feeder) {
-    if @moves.any(move => move.target == target) { continue }
-    if allowance.max_cuts is some(most) and cuts + circuit.feeder.taps_of(target).size > most {
-      continue
-    }
-
-    for to in Phase.all { moves.push(Move { target, to }) }
-  }
-
+  moves = allowance.next_moves(circuit.feeder, @moves)
   drafts = parallel.map(moves, move => @extended(circuit, before, move))
   drafts.filter_map(draft => draft)
 }
@@ -232,6 +265,7 @@ fn propose(
   allowance: Allowance,
 ) -> List<Move> {
   claim result.size <= max_moves and moves_nobody_twice(result)
+  claim allowance.permits(circuit.feeder, result)
 
   needed = gain_needed(circuit, start)
   feeder = circuit.feeder
@@ -241,13 +275,18 @@ fn propose(
   var beam: List<Draft> = [best]
   for length in 0..max_moves {
     invariant best.moves.size <= length and every draft in beam { draft.moves.size == length }
+    invariant allowance.permits(feeder, best.moves)
+    invariant every draft in beam { allowance.permits(feeder, draft.moves) }
 
     var ranked = beam.flat_map(draft => draft.extensions(circuit, allowance))
     if ranked.is_empty() { break }
     ranked.sort_by(draft => draft.rank())
     for draft in ranked {
+      invariant allowance.permits(feeder, best.moves)
+
       if not draft.is_worth_more_than(best, needed) { continue }
       lean = draft.without_spare_moves(circuit, needed)
+      proof fewer_moves_cut_no_more(feeder, lean.moves, draft.moves, feeder.taps.size)
       if lean.improves_on(best, needed) { best = lean }
       if best.moves.size > length { break }
     }
@@ -271,6 +310,8 @@ pub fn find_plan(
   claim if succeeds {
     result.moves.size <= max_moves and moves_nobody_twice(result.moves)
   }
+
+  claim if succeeds { allowance.permits(result.circuit.feeder, result.moves) }
 
   var plan = Plan(circuit)
   start = score_of(plan.circuit, plan.stages[0])
