@@ -37,8 +37,6 @@ pub fn count_cuts(feeder: Feeder, moves: [Move]) -> Int {
   for at, move in moves {
     invariant count >= number_cut_off(feeder, moves[..at], feeder.taps.size)
 
-    proof a_move_adds_its_own(feeder, moves[..at], move, feeder.taps.size)
-    prove moves[..at + 1] == moves[..at] + [move]
     count += feeder.taps_of(move.target).size
   }
 

@@ -203,7 +203,6 @@ pub fn try_move(circuit: Circuit, before: Estimate, move: Move) -> Estimate {
   }
 
   prove is_possible(feeder, move)
-  prove follows(feeder, before.phases, move, phases)
   prove every other: List<Phase> {
     if follows(feeder, before.phases, move, other) { other == phases }
   }

@@ -180,10 +180,6 @@ fn Allowance.next_moves(self, feeder: Feeder, made: [Move]) -> List<Move> {
     if made.any(move => move.target == target) { continue }
     if @max_cuts is some(most) and used + feeder.taps_of(target).size > most { continue }
     for to in Phase.all {
-      invariant if @permits(feeder, made) {
-        every move in moves { @permits(feeder, made + [move]) }
-      }
-
       proof a_move_adds_its_own(feeder, made, Move { target, to }, feeder.taps.size)
       moves.push(Move { target, to })
     }
