@@ -80,7 +80,8 @@ With `--cuts`, only moves that fit are tried. A plan is then kept unless 50 bett
 cuts left, so that large spurs don't crowd out several small moves that do more together.
 
 On four cores, 40 customers on 40 poles took 0.1 s, 200 took 2.4 s and 500 took 17 s, with 4, 6 and
-8 times of day. The time grows in step with `--width`.
+8 times of day. The time grows in step with `--width`. Using `--cuts` with `--spurs` keeps more
+plans, and took up to five times as long as `--spurs` alone on about 500 customers.
 
 ## What the model simplifies
 
@@ -99,8 +100,9 @@ source's voltages and the loads into rectangular form, and the reported currents
   heaters and lamps. An export reverses both the real and the reactive power. A three-phase load
   takes a third from each phase to neutral, and there are no loads between two phases.
 - **Only the times that you enter are checked,** as steady states, with no motor starts or harmonics.
+  The minutes when a service or a spur hangs disconnected aren't estimated.
 
-These are estimates, so measure before and after you move a service.
+These are estimates, so measure before and after you move a service or a spur.
 
 ## What's proved, and what isn't
 
@@ -112,8 +114,10 @@ These are checked on every run, and it's proved that nothing gets past the check
 - **No stage of a plan pushes an estimated voltage outside the limits,** for any customer at any time
   entered. A voltage that's outside already never gets further out, or crosses to the other side.
   Voltages are rounded to the millivolt before they're judged.
-- **Only single-phase services move, and everyone is on a phase that every span from the source
-  carries,** at every stage.
+- **Only single-phase services and whole spurs move.** At every stage, everyone on a spur is on the
+  same phase, which every span from the source to its take-off pole carries. Everyone else is on a
+  phase that every span to their own pole carries. A spur with nobody on it never moves.
+- **A kept customer is never moved,** alone or with a spur.
 - **A sweep's result exists only if it settled and its power adds up.** Its last pass changed no
   voltage by more than a billionth of the source's. Source power, real and reactive, equals loads
   plus losses to within a millionth of (the loads' total size + 1 VA). The source power and the
@@ -129,15 +133,17 @@ These are proved outright:
 - **A sweep's result obeys Kirchhoff's and Ohm's laws.** The current into each pole is what goes on
   from there, plus what its loads drew at the voltages before the last pass. Each voltage is that of
   the pole that feeds it, less the drops in the phase and the neutral.
-- **A plan moves nobody twice,** and has no more moves than you allowed.
-- **The safety check refuses a move only for cause,** which is that it's impossible, changes
-  nothing, gives no result or harms someone.
+- **A plan moves no service or spur twice.** It has no more moves than you allowed, cuts off no more
+  customers than you allowed, and moves a spur only if you allowed that.
+- **The safety check refuses a move only for cause,** which is that it's impossible, cuts off someone
+  who is kept, changes nothing, gives no result or harms someone.
 - **The verdict is the all-clear exactly when nobody ends up outside the limits.** The list that's
   made of those outside has every such customer, and no other.
 
 These are only tested:
 
-- **Reading the file.** Adding each span and customer to the feeder, once it's read, is proved.
+- **Reading the file and the options,** including `keep` lines and `--cuts`. Adding each span,
+  customer and kept name to the feeder, once it's read, is proved.
 - **That a sweep does settle** when the line can carry the load, and how close it then is to the
   exact answer. A sweep that always gave up would satisfy the proofs. It can give up on a balanced
   line whose neutral has dozens of times a phase's impedance.
@@ -146,8 +152,10 @@ These are only tested:
 - **How good a plan is:** the excess, the imbalance, which safe moves the search tries and keeps,
   and what a move has to gain. A search that never suggested a move would satisfy the proofs. It's
   compared with trying every plan on small feeders, and with leaving moves out of its own plans.
-- **Printing the report,** including that verdict and that list, and the exit codes.
+- **Printing the report,** including that verdict, that list and the names that a spur's move cuts
+  off, and the exit codes.
 
-The sweep is compared with answers worked by hand. test/reference.py follows the printed plans for 60
-invented feeders, and checks their safety, the verdict and every figure in the tables with a nodal
-solver. Nothing has been compared with measurements from a real line.
+The sweep is compared with answers worked by hand. test/reference.py follows the printed plans for
+120 invented feeders, half of them with `--spurs`, and checks their safety, who is cut off, the
+verdict and every figure in the tables with a nodal solver. Nothing has been compared with
+measurements from a real line.

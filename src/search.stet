@@ -295,7 +295,7 @@ fn propose(
   best.moves
 }
 
-// `width` is how many plans of each length are kept to build on.
+// `width` is how many plans of each length are kept to build on. A limit on cuts may add more.
 pub fn find_plan(
   take circuit: Circuit,
   max_moves: Size,
