@@ -1,7 +1,10 @@
 # Notes
 
 ## Open questions for the owner
-None.
+1. Should the report say so when `--road-order` can't be followed all the way? Road order would
+   break rule 1 in 106 of 372 plans with two or more moves on invented feeders, so those lists still
+   double back. The report adds no words, since the option is to change only the order. Someone who
+   sorted such a list by hand could harm a customer.
 
 ## Rules that must always hold
 1. No move pushes a customer outside my voltage limits at any time of day that I entered, wherever
@@ -17,6 +20,8 @@ None.
    take-off pole, and the move has pushed nobody outside my limits or further outside.
 7. Nobody I keep is ever moved, alone or with a spur, and no plan cuts off more customers than I
    allow.
+8. `--road-order` changes only the order: the same services and spurs go to the same phases, so the
+   feeder ends up the same.
 
 ## Other rules
 - "Halfway through" a plan means between two moves, for spurs too. The minutes when a service or a
@@ -39,6 +44,12 @@ None.
 - No one, two or three of a plan's moves can be left out, with the rest safe in the same order, for
   less than one move has to gain. What's left after dropping such moves may be chosen over a plan
   with less excess, if it's behind by less than a move has to gain, and ahead by that on imbalance.
+  All that is judged in the order that the plan has without `--road-order`.
+- Rules 1 and 3 come before `--road-order`. If the whole list can't be in road order, each stretch
+  of it that safely can is put in road order, the longest first and then the earliest, until none is
+  left. That may not be the safe order with the least driving.
+- Moves at the same pole keep their order even then, and even if exchanging them would make road
+  order safe.
 - The voltage limits come before balance, so a plan may raise the imbalance or the losses by any
   amount to reduce the excess.
 - Balance at the source's own pole doesn't count, so nothing there is moved for balance, and nor is
