@@ -249,3 +249,15 @@ pub fn Feeder.pole_of(self, target: Target) -> Size {
     :spur(first) => @poles[first].span?.from else panic("a spur begins with a span")
   }
 }
+
+// The poles on the way from the source to this one, which is last. Poles are in the order of their
+// spans, so sorting by route puts them in road order.
+pub fn Feeder.route_to(self, pole: Size) -> List<Size> {
+  var route: List<Size> = [pole], at = pole
+  while @poles[at].span is some(span) {
+    at = span.from
+    route.push(at)
+  }
+
+  route.reversed()
+}

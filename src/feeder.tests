@@ -66,3 +66,14 @@ test "a spur has everyone on it, in order, and none of them has a move of their 
   expect feeder.taps_of(:service(1)) == [1] and feeder.pole_of(:service(1)) == 2
   expect feeder.taps_of(each(Target.service(0), :spur(2), :spur(4), :spur(5))).is_empty()
 }
+
+test "in road order, all that's beyond one span comes before the next span from that pole" {
+  var feeder = Feeder.new("tx", 230.0, Limits { low: 216.0, high: 253.0 }, ["noon"])
+  for (name, from) in [("p1", 0), ("p2", 1), ("lane", 1), ("east", 0), ("p3", 2), ("gate", 3)] {
+    feeder.add_pole(name, span_from(from, Phase.all))
+  }
+
+  expect feeder.route_to(0) == [0] and feeder.route_to(5) == [0, 1, 2, 5]
+  poles = [6, 5, 4, 3, 2, 1, 0].sorted_by(pole => feeder.route_to(pole))
+  expect poles.map(pole => feeder.poles[pole].name).join(" ") == "tx p1 p2 p3 lane gate east"
+}
