@@ -249,3 +249,13 @@ pub fn Plan.add(edit self, move: Move) {
   @moves.push(move)
   @stages.push(after)
 }
+
+// The plan with these moves, or none if one is refused. The circuit has to be another plan's.
+pub fn plan_if_safe(circuit: Circuit, moves: [Move]) -> Plan? {
+  var plan = Plan(circuit) catch _ { panic("the feeder as it stands has been solved before") }
+  for move in moves {
+    plan.add(move) catch _refusal { return none }
+  }
+
+  plan
+}

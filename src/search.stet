@@ -5,7 +5,7 @@ import ./circuit { Circuit }
 import ./cuts { a_move_adds_its_own, count_cuts, fewer_moves_cut_no_more, number_cut_off }
 import ./estimate { Estimate }
 import ./feeder { Feeder, Phase, Target }
-import ./plan { Move, Plan, try_move }
+import ./plan { Move, Plan, plan_if_safe, try_move }
 
 pub type Width = Int where it >= 1
 
@@ -103,15 +103,6 @@ fn leaving_out(moves: [Move], count: Size) -> List<List<Move>> {
   ways
 }
 
-fn is_safe(circuit: Circuit, moves: [Move]) -> Bool {
-  var plan = Plan(circuit) catch _ { panic("the feeder as it stands has been solved before") }
-  for move in moves {
-    plan.add(move) catch _refusal { return false }
-  }
-
-  true
-}
-
 // The best safe draft that leaves out some moves that aren't worth their visits, if there is one.
 fn Draft.shortened(self, circuit: Circuit, needed: Score) -> Draft? {
   claim if result is some(draft) { draft.moves.size < @moves.size }
@@ -124,7 +115,7 @@ fn Draft.shortened(self, circuit: Circuit, needed: Score) -> Draft? {
     for moves in leaving_out(@moves, count) {
       after = Estimate(circuit, phases_after(circuit, moves)) catch _unsolved { continue }
       score = score_of(circuit, after)
-      if not @score.pays_for(1, score, needed) and is_safe(circuit, moves) {
+      if not @score.pays_for(1, score, needed) and plan_if_safe(circuit, moves) is not none {
         drafts.push(Draft { moves, score })
       }
     }
