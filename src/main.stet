@@ -1,4 +1,4 @@
-// even-out [--moves N] [--spurs] [--cuts N] [--width N] FEEDER
+// even-out [--moves N] [--spurs] [--cuts N] [--width N] [--road-order] FEEDER
 //
 // Estimates the voltages along a feeder, and prints a short plan that balances its loads.
 import cli
@@ -10,6 +10,7 @@ import ./estimate { Unsolved }
 import ./feeder_file { Mistake }
 import ./python_cmath { Cmath }
 import ./report
+import ./road_order
 import ./search
 
 // Python is only ever asked by the two functions that check its answers.
@@ -22,6 +23,7 @@ data Options {
   spurs: Bool,               // let a plan move whole single-phase spurs
   cuts: Size?,               // the most customers that a plan may cut off
   width: search.Width = 50,  // how many plans of each length to build on; fewer is faster
+  road_order: Bool,          // list the moves in order along the road, wherever that's safe
 }
 
 Options is cli.Cli {
@@ -31,7 +33,8 @@ Options is cli.Cli {
 fn advise(options: Options) -> Text {
   feeder = feeder_file.parse(io.read_text(options.feeder.path()))
   allowance = search.Allowance { may_move_spurs: options.spurs, max_cuts: options.cuts }
-  report.write(search.find_plan(Circuit(feeder), options.moves, options.width, allowance))
+  plan = search.find_plan(Circuit(feeder), options.moves, options.width, allowance)
+  report.write(if options.road_order { road_order.arrange(plan) } else { plan })
 }
 
 // Prints the message on standard error, with any control characters escaped, and returns the code.

@@ -471,3 +471,570 @@ test "a bad --cuts is refused like a bad --moves" {
   expect run_on(road, [option, each("-1", "1.5", "few", "", "99999999999999999999")]) == 2
   expect Stdout.out.is_empty() and Log.lines[0].contains(option)
 }
+
+const road_heading = """
+  source tx 240
+  limits 216 253
+  times milking evening
+  wire main 0.25 0.27 0.32 0.28
+  wire spur 0.64 0.30 0.64 0.30
+
+  """
+
+const straight_road = road_heading + """
+  span tx p1 ABC main 0.15
+  span p1 p2 ABC main 0.15
+  span p2 p3 ABC main 0.15
+  span p3 p4 ABC main 0.15
+  customer Farm p4 A 0.88 4 1
+  customer Hall p1 A 0.95 6 4
+  customer Piggery p3 A 0.9 5 1
+  customer Okafor p2 A 0.97 2 3
+  customer Tanaka p4 C 0.97 6 2
+  customer Moreau p3 A 0.97 6 2
+
+  """
+
+test "in road order the moves go out from the source, and the figures follow them" {
+  expect run_on(straight_road, ["--road-order"]) == 0
+  expect Stdout.out == """
+    Plan
+      1. Move Hall at pole p1 from A to C.
+      2. Move Okafor at pole p2 from A to B.
+      3. Move Piggery at pole p3 from A to B.
+
+      stage   imbalance A  mean losses kW   lowest V  highest V  customers outside
+      now            51.3           1.124  LOW 213.3      237.6                  3
+      move 1         42.1           0.864      218.4      237.5                  0
+      move 2         34.4           0.675      220.6      245.3                  0
+      move 3         13.2           0.341      230.9      238.3                  0
+
+      Every customer ends up within 216 to 253 V at every time entered.
+
+    Now
+      time     source kW  loads kW  losses kW         A amps  B amps        C amps  neutral amps
+      milking     30.946    29.000      1.946  112.3 @ -23.5     0.0  26.4 @ 108.7  96.6 @ -11.8
+      evening     13.302    13.000      0.302   49.7 @ -19.2     0.0   8.7 @ 107.0  45.2 @ -10.3
+
+      customer  pole  phase  milking V  evening V
+      Farm      p4    A      LOW 213.3      230.5
+      Hall      p1    A          229.0      235.1
+      Piggery   p3    A      LOW 214.2      230.6
+      Okafor    p2    A          221.1      232.2
+      Tanaka    p4    C          234.2      237.6
+      Moreau    p3    A      LOW 214.2      230.6
+
+    After move 1: Hall at pole p1 from A to C
+      time     source kW  loads kW  losses kW        A amps  B amps        C amps  neutral amps
+      milking     30.521    29.000      1.521  82.9 @ -24.6     0.0  53.6 @ 105.1   63.8 @ 15.7
+      evening     13.208    13.000      0.208  31.4 @ -19.3     0.0  26.5 @ 103.4   28.1 @ 33.2
+
+      customer  pole  phase  milking V  evening V
+      Farm      p4    A          218.4      233.5
+      Hall      p1    C          235.7      237.5
+      Piggery   p3    A          219.2      233.6
+      Okafor    p2    A          225.9      235.1
+      Tanaka    p4    C          230.6      235.4
+      Moreau    p3    A          219.2      233.6
+
+    After move 2: Okafor at pole p2 from A to B
+      time     source kW  loads kW  losses kW        A amps         B amps        C amps  neutral amps
+      milking     30.244    29.000      1.244  73.2 @ -25.1   8.4 @ -134.6  53.5 @ 104.8   49.0 @ 17.5
+      evening     13.106    13.000      0.106  18.1 @ -21.5  12.9 @ -134.3  26.4 @ 103.0   10.0 @ 79.2
+
+      customer  pole  phase  milking V  evening V
+      Farm      p4    A          220.6      236.4
+      Hall      p1    C          236.0      238.1
+      Piggery   p3    A          221.4      236.4
+      Okafor    p2    B          245.3      239.3
+      Tanaka    p4    C          231.1      236.6
+      Moreau    p3    A          221.4      236.4
+
+    After move 3: Piggery at pole p3 from A to B
+      time     source kW  loads kW  losses kW        A amps         B amps        C amps  neutral amps
+      milking     29.589    29.000      0.589  46.0 @ -21.4  31.9 @ -143.2  53.3 @ 103.5   16.6 @ 73.2
+      evening     13.093    13.000      0.093  13.3 @ -19.4  17.6 @ -137.3  26.4 @ 102.8  11.2 @ 123.7
+
+      customer  pole  phase  milking V  evening V
+      Farm      p4    A          230.9      238.2
+      Hall      p1    C          236.4      238.2
+      Piggery   p3    B          237.5      238.0
+      Okafor    p2    B          237.8      237.8
+      Tanaka    p4    C          232.2      237.0
+      Moreau    p3    A          231.8      238.3
+
+    Checks
+      Every sweep settled to within 1e-9 of the source voltage.
+      Source power equals loads plus losses to within 0.000001 of (total load + 1 VA).
+      The largest difference was 0.000006 VA.
+
+    """
+}
+
+test "the moves aren't in road order unless that's asked for" {
+  expect run_on(straight_road) == 0
+  expect Stdout.out == """
+    Plan
+      1. Move Piggery at pole p3 from A to B.
+      2. Move Hall at pole p1 from A to C.
+      3. Move Okafor at pole p2 from A to B.
+
+      stage   imbalance A  mean losses kW   lowest V  highest V  customers outside
+      now            51.3           1.124  LOW 213.3      237.6                  3
+      move 1         27.6           0.530      224.2      242.9                  0
+      move 2         19.3           0.406      228.9      242.1                  0
+      move 3         13.2           0.341      230.9      238.3                  0
+
+      Every customer ends up within 216 to 253 V at every time entered.
+
+    Now
+      time     source kW  loads kW  losses kW         A amps  B amps        C amps  neutral amps
+      milking     30.946    29.000      1.946  112.3 @ -23.5     0.0  26.4 @ 108.7  96.6 @ -11.8
+      evening     13.302    13.000      0.302   49.7 @ -19.2     0.0   8.7 @ 107.0  45.2 @ -10.3
+
+      customer  pole  phase  milking V  evening V
+      Farm      p4    A      LOW 213.3      230.5
+      Hall      p1    A          229.0      235.1
+      Piggery   p3    A      LOW 214.2      230.6
+      Okafor    p2    A          221.1      232.2
+      Tanaka    p4    C          234.2      237.6
+      Moreau    p3    A      LOW 214.2      230.6
+
+    After move 1: Piggery at pole p3 from A to B
+      time     source kW  loads kW  losses kW        A amps         B amps        C amps  neutral amps
+      milking     29.848    29.000      0.848  83.5 @ -20.4  23.0 @ -147.0  26.3 @ 106.8  53.9 @ -17.7
+      evening     13.212    13.000      0.212  44.7 @ -18.1   4.6 @ -146.3   8.7 @ 106.6  37.1 @ -12.7
+
+      customer  pole  phase  milking V  evening V
+      Farm      p4    A          224.2      232.5
+      Hall      p1    A          232.8      235.8
+      Piggery   p3    B          241.6      242.9
+      Okafor    p2    A          228.5      233.5
+      Tanaka    p4    C          234.8      237.9
+      Moreau    p3    A          225.1      232.5
+
+    After move 2: Hall at pole p1 from A to C
+      time     source kW  loads kW  losses kW        A amps         B amps        C amps  neutral amps
+      milking     29.671    29.000      0.671  55.2 @ -20.9  23.1 @ -146.3  53.5 @ 103.8   27.5 @ 44.8
+      evening     13.142    13.000      0.142  26.5 @ -17.6   4.6 @ -145.9  26.5 @ 103.2   21.6 @ 44.5
+
+      customer  pole  phase  milking V  evening V
+      Farm      p4    A          228.9      235.4
+      Hall      p1    C          236.0      237.6
+      Piggery   p3    B          240.3      242.1
+      Okafor    p2    A          233.0      236.4
+      Tanaka    p4    C          231.4      235.7
+      Moreau    p3    A          229.7      235.5
+
+    After move 3: Okafor at pole p2 from A to B
+      time     source kW  loads kW  losses kW        A amps         B amps        C amps  neutral amps
+      milking     29.589    29.000      0.589  46.0 @ -21.4  31.9 @ -143.2  53.3 @ 103.5   16.6 @ 73.2
+      evening     13.093    13.000      0.093  13.3 @ -19.4  17.6 @ -137.3  26.4 @ 102.8  11.2 @ 123.7
+
+      customer  pole  phase  milking V  evening V
+      Farm      p4    A          230.9      238.2
+      Hall      p1    C          236.4      238.2
+      Piggery   p3    B          237.5      238.0
+      Okafor    p2    B          237.8      237.8
+      Tanaka    p4    C          232.2      237.0
+      Moreau    p3    A          231.8      238.3
+
+    Checks
+      Every sweep settled to within 1e-9 of the source voltage.
+      Source power equals loads plus losses to within 0.000001 of (total load + 1 VA).
+      The largest difference was 0.000006 VA.
+
+    """
+}
+
+test "a lane that's listed second comes after the whole road, however short it is" {
+  feeder = road_heading + """
+    span tx p1 ABC main 0.15
+    span p1 p2 ABC main 0.2
+    span p1 lane AB spur 0.05
+    span p2 p3 ABC main 0.2
+    customer Orchard lane A 0.9 2 2
+    customer Lindqvist lane A 0.97 3 4
+    customer Farm p3 A 0.88 6 1
+    customer Hall p1 A 0.95 5 1
+    customer Tanaka p2 A 0.97 4 3
+    customer Moreau p3 B 0.97 5 2
+
+    """
+  expect run_on(feeder, ["--road-order"]) == 0
+  expect Stdout.out == """
+    Plan
+      1. Move Hall at pole p1 from A to C.
+      2. Move Tanaka at pole p2 from A to B.
+      3. Move Moreau at pole p3 from B to C.
+      4. Move Orchard at pole lane from A to B.
+
+      stage   imbalance A  mean losses kW  lowest V  highest V  customers outside
+      now            43.3           0.739     217.9      241.5                  0
+      move 1         33.4           0.516     221.8      240.6                  0
+      move 2         28.0           0.410     226.8      241.0                  0
+      move 3         16.7           0.285     230.8      240.2                  0
+      move 4         11.8           0.227     232.1      239.9                  0
+
+      Every customer ends up within 216 to 253 V at every time entered.
+
+    Now
+      time     source kW  loads kW  losses kW        A amps         B amps  C amps  neutral amps
+      milking     26.184    25.000      1.184  95.5 @ -21.7  21.3 @ -137.2     0.0  88.5 @ -34.3
+      evening     13.293    13.000      0.293  49.7 @ -18.6   8.6 @ -135.3     0.0  46.5 @ -28.1
+
+      customer   pole  phase  milking V  evening V
+      Orchard    lane  A          228.0      232.8
+      Lindqvist  lane  A          228.0      232.8
+      Farm       p3    A          217.9      231.5
+      Hall       p1    A          229.7      234.7
+      Tanaka     p2    A          222.5      232.2
+      Moreau     p3    B          241.5      240.8
+
+    After move 1: Hall at pole p1 from A to C
+      time     source kW  loads kW  losses kW        A amps         B amps        C amps  neutral amps
+      milking     25.785    25.000      0.785  71.4 @ -22.5  21.5 @ -136.6  22.0 @ 102.4  50.1 @ -24.3
+      evening     13.247    13.000      0.247  45.1 @ -18.6   8.6 @ -135.1   4.4 @ 102.4  39.2 @ -24.3
+
+      customer   pole  phase  milking V  evening V
+      Orchard    lane  A          231.8      233.5
+      Lindqvist  lane  A          231.8      233.5
+      Farm       p3    A          221.8      232.2
+      Hall       p1    C          239.7      240.4
+      Tanaka     p2    A          226.3      232.9
+      Moreau     p3    B          240.3      240.6
+
+    After move 2: Tanaka at pole p2 from A to B
+      time     source kW  loads kW  losses kW        A amps         B amps        C amps  neutral amps
+      milking     25.623    25.000      0.623  52.5 @ -24.1  39.6 @ -136.5  21.9 @ 102.0  31.0 @ -61.8
+      evening     13.196    13.000      0.196  31.6 @ -19.8  21.8 @ -135.2   4.4 @ 102.0  25.6 @ -58.5
+
+      customer   pole  phase  milking V  evening V
+      Orchard    lane  A          233.9      235.0
+      Lindqvist  lane  A          233.9      235.0
+      Farm       p3    A          226.8      235.6
+      Hall       p1    C          240.5      241.0
+      Tanaka     p2    B          234.8      236.6
+      Moreau     p3    B          233.5      235.7
+
+    After move 3: Moreau at pole p3 from B to C
+      time     source kW  loads kW  losses kW        A amps         B amps        C amps  neutral amps
+      milking     25.433    25.000      0.433  51.9 @ -25.3  17.2 @ -134.5  44.2 @ 104.0   25.6 @ 19.3
+      evening     13.138    13.000      0.138  31.6 @ -20.1  13.0 @ -134.5  13.0 @ 104.5  18.8 @ -23.3
+
+      customer   pole  phase  milking V  evening V
+      Orchard    lane  A          235.0      235.4
+      Lindqvist  lane  A          235.0      235.4
+      Farm       p3    A          230.8      237.1
+      Hall       p1    C          237.1      239.6
+      Tanaka     p2    B          240.2      238.8
+      Moreau     p3    C          233.9      238.4
+
+    After move 4: Orchard at pole lane from A to B
+      time     source kW  loads kW  losses kW        A amps         B amps        C amps  neutral amps
+      milking     25.366    25.000      0.366  42.1 @ -24.9  26.4 @ -138.5  44.2 @ 103.7   11.0 @ 44.1
+      evening     13.089    13.000      0.089  22.0 @ -17.2  22.2 @ -139.4  13.0 @ 104.3   8.4 @ -83.6
+
+      customer   pole  phase  milking V  evening V
+      Orchard    lane  B          239.0      238.5
+      Lindqvist  lane  A          237.1      237.5
+      Farm       p3    A          232.1      238.4
+      Hall       p1    C          237.3      239.9
+      Tanaka     p2    B          238.7      237.3
+      Moreau     p3    C          234.1      238.7
+
+    Checks
+      Every sweep settled to within 1e-9 of the source voltage.
+      Source power equals loads plus losses to within 0.000001 of (total load + 1 VA).
+      The largest difference was 0.000010 VA.
+
+    """
+}
+
+test "a lane that's listed first comes before the rest of the road" {
+  feeder = road_heading + """
+    span tx p1 ABC main 0.2
+    span p1 lane AB spur 0.25
+    span p1 p2 ABC main 0.1
+    span p2 p3 ABC main 0.2
+    customer Piggery p2 A 0.9 2 3
+    customer Orchard lane A 0.9 4 2
+    customer Lindqvist lane A 0.97 2 1
+    customer Hall p1 A 0.95 1 2
+    customer Farm p3 A 0.88 2 2
+    customer Moreau p3 B 0.97 4 1
+
+    """
+  expect run_on(feeder, ["--road-order"]) == 0
+  expect Stdout.out == """
+    Plan
+      1. Move Orchard at pole lane from A to B.
+      2. Move Piggery at pole p2 from A to B.
+      3. Move Moreau at pole p3 from B to C.
+
+      stage   imbalance A  mean losses kW  lowest V  highest V  customers outside
+      now            30.1           0.507     221.9      242.8                  0
+      move 1         21.6           0.295     231.0      240.8                  0
+      move 2         21.0           0.290     228.8      237.5                  0
+      move 3         11.7           0.178     231.5      241.1                  0
+
+      Every customer ends up within 216 to 253 V at every time entered.
+
+    Now
+      time     source kW  loads kW  losses kW        A amps         B amps  C amps  neutral amps
+      milking     15.656    15.000      0.656  53.2 @ -24.0  17.3 @ -135.9     0.0  49.4 @ -42.9
+      evening     11.359    11.000      0.359  47.5 @ -24.4   4.2 @ -135.2     0.0  46.1 @ -29.3
+
+      customer   pole  phase  milking V  evening V
+      Piggery    p2    A          230.8      231.1
+      Orchard    lane  A          221.9      227.9
+      Lindqvist  lane  A          221.9      227.9
+      Hall       p1    A          232.2      233.0
+      Farm       p3    A          229.4      229.6
+      Moreau     p3    B          238.5      242.8
+
+    After move 1: Orchard at pole lane from A to B
+      time     source kW  loads kW  losses kW        A amps         B amps  C amps  neutral amps
+      milking     15.373    15.000      0.373  32.3 @ -21.8  36.7 @ -141.7     0.0  34.8 @ -88.0
+      evening     11.217    11.000      0.217  37.4 @ -23.6  13.6 @ -143.1     0.0  32.9 @ -44.6
+
+      customer   pole  phase  milking V  evening V
+      Piggery    p2    A          234.4      232.9
+      Orchard    lane  B          231.0      237.6
+      Lindqvist  lane  A          234.6      234.0
+      Hall       p1    A          235.8      234.7
+      Farm       p3    A          233.1      231.4
+      Moreau     p3    B          234.3      240.8
+
+    After move 2: Piggery at pole p2 from A to B
+      time     source kW  loads kW  losses kW        A amps         B amps  C amps   neutral amps
+      milking     15.421    15.000      0.421  22.7 @ -19.9  46.6 @ -142.8     0.0  39.2 @ -113.7
+      evening     11.160    11.000      0.160  22.8 @ -21.4  27.9 @ -144.9     0.0   24.4 @ -93.7
+
+      customer   pole  phase  milking V  evening V
+      Piggery    p2    B          233.0      236.2
+      Orchard    lane  B          228.8      234.5
+      Lindqvist  lane  A          236.4      236.6
+      Hall       p1    A          237.5      237.2
+      Farm       p3    A          235.7      235.2
+      Moreau     p3    B          231.1      236.2
+
+    After move 3: Moreau at pole p3 from B to C
+      time     source kW  loads kW  losses kW        A amps         B amps        C amps   neutral amps
+      milking     15.238    15.000      0.238  22.5 @ -20.8  28.6 @ -146.3  17.4 @ 105.4  10.2 @ -136.3
+      evening     11.119    11.000      0.119  22.7 @ -21.6  23.5 @ -146.4   4.3 @ 106.0   17.2 @ -88.8
+
+      customer   pole  phase  milking V  evening V
+      Piggery    p2    B          236.9      237.2
+      Orchard    lane  B          231.5      235.1
+      Lindqvist  lane  A          237.4      236.9
+      Hall       p1    A          238.6      237.5
+      Farm       p3    A          238.4      235.9
+      Moreau     p3    C          236.7      241.1
+
+    Checks
+      Every sweep settled to within 1e-9 of the source voltage.
+      Source power equals loads plus losses to within 0.000001 of (total load + 1 VA).
+      The largest difference was 0.000006 VA.
+
+    """
+}
+
+test "road order works with spurs, cuts and kept customers" {
+  feeder = road_heading + """
+    span tx p1 ABC main 0.25
+    span p1 p2 ABC main 0.2
+    span p2 p3 ABC main 0.15
+    span p1 creek A spur 0.1
+    span creek ford A spur 0.1
+    customer Farm p3 A 0.88 2 3
+    customer Piggery p2 A 0.9 1 4
+    customer Dairy ford A 0.88 4 2
+    customer Cottage creek A 0.97 1 1
+    customer Tanaka p2 C 0.97 1 4
+    customer Clinic p3 A 0.97 5 3
+    keep Clinic
+
+    """
+  expect run_on(feeder, ["--spurs", "--cuts", "3", "--road-order"]) == 0
+  expect Stdout.out == """
+    Plan
+      1. Move spur creek at pole p1 from A to B.
+         It cuts off Dairy, Cottage.
+      2. Move Farm at pole p3 from A to B.
+
+      stage   imbalance A  mean losses kW  lowest V  highest V  customers outside
+      now            45.6           0.889     219.8      240.9                  0
+      move 1         32.1           0.564     223.8      241.7                  0
+      move 2         16.1           0.334     229.8      242.2                  0
+
+      Every customer ends up within 216 to 253 V at every time entered.
+
+    Now
+      time     source kW  loads kW  losses kW        A amps  B amps        C amps  neutral amps
+      milking     14.933    14.000      0.933  63.4 @ -23.7     0.0   4.3 @ 108.1  60.6 @ -20.6
+      evening     17.846    17.000      0.846  63.6 @ -25.5     0.0  17.4 @ 107.7  53.2 @ -11.7
+
+      customer  pole   phase  milking V  evening V
+      Farm      p3     A          219.8      220.5
+      Piggery   p2     A          223.4      223.7
+      Dairy     ford   A          222.3      226.2
+      Cottage   creek  A          225.1      227.6
+      Tanaka    p2     C          240.9      237.6
+      Clinic    p3     A          219.8      220.5
+
+    After move 1: spur creek at pole p1 from A to B
+      time     source kW  loads kW  losses kW        A amps         B amps        C amps  neutral amps
+      milking     14.543    14.000      0.543  37.5 @ -20.6  23.8 @ -146.6   4.3 @ 107.0  26.3 @ -57.8
+      evening     17.585    17.000      0.585  48.4 @ -25.0  13.8 @ -144.5  17.3 @ 107.1  30.0 @ -23.3
+
+      customer  pole   phase  milking V  evening V
+      Farm      p3     A          225.6      223.8
+      Piggery   p2     A          229.1      226.9
+      Dairy     ford   B          232.5      237.9
+      Cottage   creek  B          235.3      239.3
+      Tanaka    p2     C          241.7      238.0
+      Clinic    p3     A          225.6      223.8
+
+    After move 2: Farm at pole p3 from A to B
+      time     source kW  loads kW  losses kW        A amps         B amps        C amps  neutral amps
+      milking     14.380    14.000      0.380  27.0 @ -16.4  33.7 @ -147.4   4.3 @ 106.2  22.0 @ -99.7
+      evening     17.288    17.000      0.288  32.2 @ -21.5  28.4 @ -146.9  17.3 @ 105.9  10.8 @ -82.4
+
+      customer  pole   phase  milking V  evening V
+      Farm      p3     B          236.5      236.4
+      Piggery   p2     A          233.4      233.4
+      Dairy     ford   B          229.8      234.0
+      Cottage   creek  B          232.6      235.4
+      Tanaka    p2     C          242.2      238.7
+      Clinic    p3     A          231.3      232.3
+
+    Checks
+      Every sweep settled to within 1e-9 of the source voltage.
+      Source power equals loads plus losses to within 0.000001 of (total load + 1 VA).
+      The largest difference was 0.000007 VA.
+
+    """
+}
+
+const three_at_the_last_pole = road_heading + """
+  span tx p1 ABC main 0.15
+  span p1 p2 ABC main 0.15
+  span p2 p3 ABC main 0.15
+  span p3 p4 ABC main 0.15
+  customer Cottage p4 A 0.97 4 4
+  customer Farm p4 A 0.88 1 3
+  customer Hall p1 A 0.95 5 4
+  customer Okafor p2 A 0.97 4 3
+  customer Shed p4 A 0.9 4 3
+  customer Tanaka p3 C 0.97 5 2
+
+  """
+
+test "moves at the same pole keep their order" {
+  expect run_on(three_at_the_last_pole, ["--road-order"]) == 0
+  expect Stdout.out == """
+    Plan
+      1. Move Okafor at pole p2 from A to B.
+      2. Move Shed at pole p4 from A to B.
+      3. Move Farm at pole p4 from A to C.
+
+      stage   imbalance A  mean losses kW   lowest V  highest V  customers outside
+      now            55.9           1.212  LOW 214.2      240.3                  3
+      move 1         43.2           0.819      217.5      243.0                  0
+      move 2         21.7           0.394      226.1      241.9                  0
+      move 3         10.8           0.281      233.2      237.7                  0
+
+      Every customer ends up within 216 to 253 V at every time entered.
+
+    Now
+      time     source kW  loads kW  losses kW        A amps  B amps        C amps  neutral amps
+      milking     24.150    23.000      1.150  85.1 @ -21.3     0.0  21.9 @ 107.8   73.3 @ -7.9
+      evening     20.274    19.000      1.274  82.2 @ -22.3     0.0   8.6 @ 108.5  76.9 @ -17.4
+
+      customer  pole  phase  milking V  evening V
+      Cottage   p4    A          217.8  LOW 214.2
+      Farm      p4    A          217.8  LOW 214.2
+      Hall      p1    A          231.9      231.4
+      Okafor    p2    A          226.3      224.9
+      Shed      p4    A          217.8  LOW 214.2
+      Tanaka    p3    C          235.9      240.3
+
+    After move 1: Okafor at pole p2 from A to B
+      time     source kW  loads kW  losses kW        A amps         B amps        C amps  neutral amps
+      milking     23.721    23.000      0.721  65.9 @ -21.8  17.1 @ -135.0  21.7 @ 107.0  45.6 @ -20.2
+      evening     19.916    19.000      0.916  67.7 @ -22.8  12.7 @ -135.3   8.5 @ 107.8  57.5 @ -28.1
+
+      customer  pole  phase  milking V  evening V
+      Cottage   p4    A          222.1      217.5
+      Farm      p4    A          222.1      217.5
+      Hall      p1    A          234.0      233.0
+      Okafor    p2    B          241.8      243.0
+      Shed      p4    A          222.1      217.5
+      Tanaka    p3    C          237.1      241.2
+
+    After move 2: Shed at pole p4 from A to B
+      time     source kW  loads kW  losses kW        A amps         B amps        C amps  neutral amps
+      milking     23.353    23.000      0.353  44.7 @ -17.9  36.3 @ -141.2  21.6 @ 105.5  17.8 @ -61.6
+      evening     19.435    19.000      0.435  50.9 @ -20.3  26.8 @ -141.7   8.5 @ 106.6  35.7 @ -47.0
+
+      customer  pole  phase  milking V  evening V
+      Cottage   p4    A          233.0      226.1
+      Farm      p4    A          233.0      226.1
+      Hall      p1    A          236.8      235.2
+      Okafor    p2    B          235.7      238.3
+      Shed      p4    B          233.8      238.5
+      Tanaka    p3    C          238.3      241.9
+
+    After move 3: Farm at pole p4 from A to C
+      time     source kW  loads kW  losses kW        A amps         B amps        C amps  neutral amps
+      milking     23.329    23.000      0.329  39.6 @ -16.7  36.4 @ -140.8  26.5 @ 102.6   9.4 @ -64.9
+      evening     19.233    19.000      0.233  35.2 @ -16.7  27.0 @ -140.6   23.1 @ 96.7  11.1 @ -23.0
+
+      customer  pole  phase  milking V  evening V
+      Cottage   p4    A          236.1      235.8
+      Farm      p4    C          236.7      235.0
+      Hall      p1    A          237.6      237.7
+      Okafor    p2    B          235.4      237.5
+      Shed      p4    B          233.2      236.8
+      Tanaka    p3    C          236.4      236.0
+
+    Checks
+      Every sweep settled to within 1e-9 of the source voltage.
+      Source power equals loads plus losses to within 0.000001 of (total load + 1 VA).
+      The largest difference was 0.000008 VA.
+
+    """
+}
+
+test "road order changes nothing in a plan with no moves" {
+  expect run_on(three_at_the_last_pole, ["--road-order", "--moves", "0"]) == 0
+  expect Stdout.out == """
+    Plan
+      No moves are suggested.
+
+      stage  imbalance A  mean losses kW   lowest V  highest V  customers outside
+      now           55.9           1.212  LOW 214.2      240.3                  3
+
+      STILL OUTSIDE 216 to 253 V: Cottage, Farm, Shed.
+
+    Now
+      time     source kW  loads kW  losses kW        A amps  B amps        C amps  neutral amps
+      milking     24.150    23.000      1.150  85.1 @ -21.3     0.0  21.9 @ 107.8   73.3 @ -7.9
+      evening     20.274    19.000      1.274  82.2 @ -22.3     0.0   8.6 @ 108.5  76.9 @ -17.4
+
+      customer  pole  phase  milking V  evening V
+      Cottage   p4    A          217.8  LOW 214.2
+      Farm      p4    A          217.8  LOW 214.2
+      Hall      p1    A          231.9      231.4
+      Okafor    p2    A          226.3      224.9
+      Shed      p4    A          217.8  LOW 214.2
+      Tanaka    p3    C          235.9      240.3
+
+    Checks
+      Every sweep settled to within 1e-9 of the source voltage.
+      Source power equals loads plus losses to within 0.000001 of (total load + 1 VA).
+      The largest difference was 0.000008 VA.
+
+    """
+}
