@@ -19,4 +19,5 @@ def run(size, *options):
 
 assert "After move 4" in run(200)
 assert "Move spur" in run(200, "--spurs", "--cuts", "8")
+assert "After move 10" in run(200, "--road-order", "--moves", "30", "--width", "2")
 assert "c19999" in run(20_000, "--moves", "0")

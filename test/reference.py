@@ -5,6 +5,7 @@ The reference doesn't sweep. It treats the neutral as a fourth conductor with no
 inverts the network's admittance matrix.
 """
 import cmath
+import copy
 import math
 import os
 import random
@@ -157,11 +158,12 @@ def reconnect_spur(feeder, first, take_off, old, new):
     return [customer.name for customer in feeder.customers if customer.pole in poles]
 
 
-def check(feeder, may_move_spurs=False, max_cuts=None):
-    """Returns what each move in the feeder's plan reconnects."""
+def check(feeder, may_move_spurs=False, max_cuts=None, options=()):
+    """Returns the moves in the feeder's plan."""
+    feeder = copy.deepcopy(feeder)
     with open("feeder", "w") as file:
         file.write(feeder.text())
-    command = [os.environ["PROGRAM"], "feeder"]
+    command = [os.environ["PROGRAM"], "feeder", *options]
     if may_move_spurs:
         command += ["--spurs"]
     if max_cuts is not None:
@@ -197,7 +199,58 @@ def check(feeder, may_move_spurs=False, max_cuts=None):
         before = after
     check_verdict(feeder, verdict, outside)
     assert max_cuts is None or len(cut_off) <= max_cuts
-    return [target for target, *_ in moves]
+    return moves
+
+
+def in_road_order(feeder, moves, pole=0):
+    beyond = [in_road_order(feeder, moves, span.end) for span in feeder.spans if span.start == pole]
+    return sum(beyond, [move for move in moves if int(move[1]) == pole])
+
+
+def is_safe(feeder, moves):
+    feeder = copy.deepcopy(feeder)
+    phases = {customer.name: customer.phases for customer in feeder.customers}
+
+    def readings():
+        network = Network(feeder)
+        return [round(volts, 3) for time in range(feeder.times) for volts in network.solve(phases, time).volts]
+
+    before = readings()
+    for target, pole, old, new, _ in moves:
+        names = [target]
+        if target.startswith("spur "):
+            names = reconnect_spur(feeder, int(target.removeprefix("spur p")), int(pole), old, new)
+        phases |= dict.fromkeys(names, new)
+        after = readings()
+        if not all(min(was, feeder.low) <= volts <= max(was, feeder.high) for was, volts in zip(before, after)):
+            return False
+        before = after
+    return True
+
+
+def is_overloaded(feeder):
+    """The reference's own power doesn't add up, because it found no solution."""
+    network = Network(feeder)
+    phases = {customer.name: customer.phases for customer in feeder.customers}
+    powers = [network.solve(phases, time).kilowatts for time in range(feeder.times)]
+    return any(abs(source - loads - losses) > 0.001 for source, loads, losses in powers)
+
+
+def check_refusal(feeder):
+    with open("feeder", "w") as file:
+        file.write(feeder.text())
+    run = subprocess.run([os.environ["PROGRAM"], "feeder", "--road-order"], capture_output=True, text=True)
+    assert (run.returncode, run.stdout) == (1, "") and "the sweep didn't settle" in run.stderr
+
+
+def check_road_order(feeder, may_move_spurs, max_cuts, options):
+    """Returns whether the list was reordered, and whether it still doubles back."""
+    usual = check(feeder, may_move_spurs, max_cuts, options)
+    moves = check(feeder, may_move_spurs, max_cuts, [*options, "--road-order"])
+    wanted = in_road_order(feeder, usual)
+    assert in_road_order(feeder, moves) == wanted
+    assert (moves == wanted) == is_safe(feeder, wanted)
+    return moves != usual, moves != wanted
 
 
 total = 0
@@ -207,13 +260,30 @@ for seed in range(60):
 assert total >= 60, f"only {total} moves were proposed, so little was checked"
 print(total, "moves checked")
 
-targets = []
+moves = []
 for seed in range(60):
     print("seed", seed, "with spurs")
     rng = random.Random(seed)
     feeder = invent(rng, poles=10, customers=14, times=3, has_many_spurs=True)
     feeder.kept = tuple(customer.name for customer in rng.sample(feeder.customers, seed % 3))
-    targets += check(feeder, may_move_spurs=True, max_cuts=rng.choice([None, None, 1, 2, 3, 5]))
-spurs = sum(target.startswith("spur ") for target in targets)
+    moves += check(feeder, may_move_spurs=True, max_cuts=rng.choice([None, None, 1, 2, 3, 5]))
+spurs = sum(target.startswith("spur ") for target, *_ in moves)
 assert spurs >= 20, f"only {spurs} spurs were moved, so little was checked"
-print(len(targets), "more moves checked, and", spurs, "were of spurs")
+print(len(moves), "more moves checked, and", spurs, "were of spurs")
+
+reordered = doubling_back = 0
+for seed in range(60):
+    print("seed", seed, "in road order")
+    rng = random.Random(seed)
+    has_spurs = seed % 2 == 1
+    feeder = invent(rng, poles=10, customers=16, times=2, has_many_spurs=has_spurs)
+    feeder.kept = tuple(customer.name for customer in rng.sample(feeder.customers, seed % 3))
+    if is_overloaded(feeder):
+        check_refusal(feeder)
+        continue
+    options = rng.choice([[], ["--moves", "7"], ["--width", "3"]])
+    was_reordered, doubles_back = check_road_order(feeder, has_spurs, rng.choice([None, None, 5]), options)
+    reordered += was_reordered
+    doubling_back += doubles_back
+print(reordered, "plans were reordered, and", doubling_back, "couldn't be in road order")
+assert reordered >= 15 and doubling_back >= 5, "too few of one kind, so little was checked"
