@@ -252,8 +252,12 @@ pub fn Plan.add(edit self, move: Move) {
 
 // The plan with these moves, or none if one is refused. The circuit has to be another plan's.
 pub fn plan_if_safe(circuit: Circuit, moves: [Move]) -> Plan? {
+  claim if result is some(plan) { identical(plan.circuit, circuit) and plan.moves == moves }
+
   var plan = Plan(circuit) catch _ { panic("the feeder as it stands has been solved before") }
-  for move in moves {
+  for at, move in moves {
+    invariant identical(plan.circuit, circuit) and plan.moves == moves[..at]
+
     plan.add(move) catch _refusal { return none }
   }
 

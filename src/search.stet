@@ -15,7 +15,7 @@ pub data Allowance {
   max_cuts: Size? = none,  // the most customers that the whole plan may cut off
 }
 
-spec fn Allowance.permits(self, feeder: Feeder, moves: [Move]) -> Bool {
+pub spec fn Allowance.permits(self, feeder: Feeder, moves: [Move]) -> Bool {
   (@may_move_spurs or every move in moves { move.target is :service(_) }) and match @max_cuts {
     some(most) => number_cut_off(feeder, moves, feeder.taps.size) <= most
     none => true
@@ -38,7 +38,7 @@ data Score { excess: F64, imbalance: F64 }
 type Draft { moves: List<Move>, score: Score }
   claim moves_nobody_twice(@moves)
 
-spec fn moves_nobody_twice(moves: [Move]) -> Bool {
+pub spec fn moves_nobody_twice(moves: [Move]) -> Bool {
   every later in 0..moves.size {
     every earlier in 0..later { moves[earlier].target != moves[later].target }
   }
