@@ -255,9 +255,7 @@ pub fn plan_if_safe(circuit: Circuit, moves: [Move]) -> Plan? {
   claim if result is some(plan) { identical(plan.circuit, circuit) and plan.moves == moves }
 
   var plan = Plan(circuit) catch _ { panic("the feeder as it stands has been solved before") }
-  for at, move in moves {
-    invariant identical(plan.circuit, circuit) and plan.moves == moves[..at]
-
+  for move in moves {
     plan.add(move) catch _refusal { return none }
   }
 
