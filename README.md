@@ -42,6 +42,18 @@ of its first span, and it stays where it is if anyone on it is kept.
 service counts one, and a spur counts everyone on it. To say who must not be cut off at all, put
 `keep` lines in the feeder.
 
+`--road-order` lists the same moves in the order that you drive to them, and works with all the
+other options. It starts at the source's pole. The moves at a pole come first. Then come the spans
+that leave it, in the order that the feeder lists them, with everything beyond one span before
+anything beyond the next. Lengths play no part. A spur's move is at its take-off pole, and moves at
+the same pole keep their order. The numbers, headings and figures all follow the new list.
+
+**Safety comes before road order,** so always work down the list as it's printed. One move may make
+room for another that's nearer the source. If road order would push someone outside the limits or
+further outside, or a stage of it can't be estimated, only the stretches of the list that can safely
+be in road order are. Such a list still sends you back, and may even be the one that you get without
+the option.
+
 ## Describing a feeder
 
 ```
@@ -82,6 +94,8 @@ cuts left, so that large spurs don't crowd out several small moves that do more 
 On four cores, 40 customers on 40 poles took 0.1 s, 200 took 2.4 s and 500 took 17 s, with 4, 6 and
 8 times of day. The time grows in step with `--width`. Using `--cuts` with `--spurs` keeps more
 plans, and took up to five times as long as `--spurs` alone on about 500 customers.
+`--road-order` adds next to nothing for a short plan, and added 12 to 17 s for plans of 29 and 37
+moves.
 
 ## What the model simplifies
 
@@ -135,6 +149,8 @@ These are proved outright:
   the pole that feeds it, less the drops in the phase and the neutral.
 - **A plan moves no service or spur twice.** It has no more moves than you allowed, cuts off no more
   customers than you allowed, and moves a spur only if you allowed that.
+- **`--road-order` changes only the order.** The plan has the same moves, and every customer ends up
+  on the same phase. All that's said above of plans and their stages holds in the new order too.
 - **The safety check refuses a move only for cause,** which is that it's impossible, cuts off someone
   who is kept, changes nothing, gives no result or harms someone.
 - **The verdict is the all-clear exactly when nobody ends up outside the limits.** The list that's
@@ -152,10 +168,13 @@ These are only tested:
 - **How good a plan is:** the excess, the imbalance, which safe moves the search tries and keeps,
   and what a move has to gain. A search that never suggested a move would satisfy the proofs. It's
   compared with trying every plan on small feeders, and with leaving moves out of its own plans.
+- **That the list is in road order wherever that's safe,** and that moves at one pole keep their
+  order. Never reordering anything would satisfy the proofs.
 - **Printing the report,** including that verdict, that list and the names that a spur's move cuts
   off, and the exit codes.
 
 The sweep is compared with answers worked by hand. test/reference.py follows the printed plans for
 120 invented feeders, half of them with `--spurs`, and checks their safety, who is cut off, the
-verdict and every figure in the tables with a nodal solver. Nothing has been compared with
-measurements from a real line.
+verdict and every figure in the tables with a nodal solver. It tries 60 more with
+`--road-order`, where the list has to be in road order exactly when that solver finds it safe.
+Nothing has been compared with measurements from a real line.
