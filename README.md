@@ -121,7 +121,9 @@ These are estimates, so measure before and after you move a service or a spur.
 ## What's proved, and what isn't
 
 The proofs start at the feeder that was read from your file, and stop short of the printed page.
-They're about the model above, in the computer's rounded arithmetic.
+They're about the model above, in the computer's rounded arithmetic. A *stage* is the feeder as it
+stands, or after a finished move. Nothing is proved about the minutes during a move, or about making
+the moves in any order but the plan's.
 
 These are checked on every run, and it's proved that nothing gets past the check:
 
@@ -151,15 +153,15 @@ These are proved outright:
   customers than you allowed, and moves a spur only if you allowed that.
 - **`--road-order` changes only the order.** The plan has the same moves, and every customer ends up
   on the same phase. All that's said above of plans and their stages holds in the new order too.
-- **The safety check refuses a move only for cause,** which is that it's impossible, cuts off someone
-  who is kept, changes nothing, gives no result or harms someone.
-- **The verdict is the all-clear exactly when nobody ends up outside the limits.** The list that's
-  made of those outside has every such customer, and no other.
+- **The safety check never refuses a good move.** It refuses only one that's impossible, cuts off
+  someone who is kept, changes nothing, can't be estimated or harms someone.
+- **The verdict is "Every customer ends up within…" exactly when that's true.** Otherwise the program
+  finds every customer who is still outside, and no other.
 
 These are only tested:
 
-- **Reading the file and the options,** including `keep` lines and `--cuts`. Adding each span,
-  customer and kept name to the feeder, once it's read, is proved.
+- **Reading the file and the options, and passing them on,** including `keep` lines and `--cuts`.
+  Adding each span, customer and kept name to the feeder, once it's read, is proved.
 - **That a sweep does settle** when the line can carry the load, and how close it then is to the
   exact answer. A sweep that always gave up would satisfy the proofs. It can give up on a balanced
   line whose neutral has dozens of times a phase's impedance.
@@ -169,9 +171,10 @@ These are only tested:
   and what a move has to gain. A search that never suggested a move would satisfy the proofs. It's
   compared with trying every plan on small feeders, and with leaving moves out of its own plans.
 - **That the list is in road order wherever that's safe,** and that moves at one pole keep their
-  order. Never reordering anything would satisfy the proofs.
-- **Printing the report,** including that verdict, that list and the names that a spur's move cuts
-  off, and the exit codes.
+  order. Never reordering anything would satisfy the proofs. Nothing checks the length of the drive,
+  and a list that's only partly in road order can be longer to drive than without `--road-order`.
+- **Printing the report, and the exit codes.** That includes the moves, the figures, the verdict, and
+  the names of those who are still outside or whom a spur's move cuts off.
 
 The sweep is compared with answers worked by hand. test/reference.py follows the printed plans for
 120 invented feeders, half of them with `--spurs`, and checks their safety, who is cut off, the
