@@ -100,3 +100,99 @@ This comes last because SPEC.md asks for short plans.
 3. **The minutes when a service hangs disconnected aren't checked.** You've settled that, and this is
    what it costs: in 3 of 536 plans a neighbour went outside the limits then, at worst from 217.0 V
    to 214.8 V with a limit of 216 V.
+
+## 2027-01-06, second review, of 3b32800
+
+Two more bugs, both rare, and both in which plan is chosen. Neither pushes a customer outside the
+limits or gives a wrong figure. The program hasn't changed since the review above.
+
+### What I tried
+- Over 40,000 invented feeders of 4 to 45 customers, with the plans scored by a solver of my own.
+  I asked of various batches whether one more move would pay, and whether more moves, more width,
+  `--spurs`, `--cuts`, `keep` lines or another order of customers made the plan better or worse.
+- Lines of 7,200 and 12,700 V, and separate lines from one source, which can't affect each other.
+- 39 unbalanced feeders whose sweep gave up. Newton's method, raising the load from nothing, found
+  that each one really collapses.
+- `--spurs`, `--cuts 20` and `--moves 8` on over 60 feeders of 120 customers, which took 2 s at most.
+- Names in other scripts, Latin-1, NULs, a byte order mark in mid-file, tiny loads, and options that
+  are repeated, empty or misspelt.
+- 40 runs at once, a link to the program, closed standard streams, a hostile PYTHONPATH, a pause of
+  70 s, and the file replaced during a run. Killing the Python helper gives a message and no report,
+  with exit code 101, which README.md doesn't list.
+
+### Bug 1: a customer on another line can block a safe cure
+```
+source tx 7200
+limits 6840 7560
+times noon
+wire w 0.25 0.27 0.32 0.28
+span tx east ABC w 20
+span tx west A w 18.6
+customer Farm east A 0.9 130
+customer Dairy east A 0.9 140
+customer Solar west A 0.95 -313
+```
+**Right answer:** move Dairy to B, which takes Farm and Dairy from 6501.8 V to 6941.9 and 6992.5 V,
+inside the limits. Solar is too high already, but the two lines meet only at the source, which is
+perfect, so no move on the east line can change its voltage. README.md says that the safety check
+never refuses a good move.
+
+**What it did:** "No moves are suggested", with all three still outside, and the same with `--spurs`
+or `--width 1000`. With Solar at -312 or -314 kW it does suggest that move. About one in 10,000
+feeders of this shape had a good move refused at 7,200 V, and none of 480,000 at 240 V.
+
+### Bug 2: a plan can give up more voltage for balance than NOTES.md allows
+```
+source p0 240
+limits 234 253
+times noon evening
+wire main 0.25 0.27 0.32 0.28
+wire thin 0.64 0.3 0.64 0.3
+wire big 0.12 0.08 0.12 0.08
+span p0 p1 ABC main 0.06
+span p1 p2 ABC main 0.03
+span p2 p3 ABC main 0.03
+span p1 p4 ABC thin 0.04
+span p4 lane B thin 0.09
+span p3 p6 AB main 0.03
+span p6 p7 AB big 0.05
+customer Farm lane B 0.9 -3 9
+customer Hall p1 A 0.95 3 3
+customer Shop p4 C 0.95 6.5 0.5
+customer Dairy p2 B 0.85 7 6
+customer Barn p4 B 0.95 7 2.5
+customer House p7 A 1 2 2
+customer Shed p2 B 0.9 2.1 1.1
+```
+The feeder starts with an excess of 7.00 V and an imbalance of 36.5 A, so a move has to gain 0.35 V
+or 1.82 A.
+
+| Options | Plan | Excess V | Imbalance A |
+|-|-|-|-|
+| `--spurs --moves 2` | Dairy to A, Barn to A | 2.72 | 39.2 |
+| `--spurs --moves 3` | Shed to A, spur lane to C | 3.21 | 24.1 |
+| `--spurs` | spur lane to C | 3.15 | 29.3 |
+
+**Right answer:** with more moves allowed, a plan that's less than 0.35 V behind the first row.
+That's the most that NOTES.md lets a better balance cost, since the limits come first.
+
+**What it did:** the second row is 0.49 V behind, and the third 0.43 V. The first review's second
+question is whether to allow such a trade at all, and this goes past what's allowed. I saw it on 2
+of 7,700 feeders, at worst 2.8 V behind where 2.4 V was allowed.
+
+### For the owner to decide
+1. **Should a move that brings a customer inside the limits always be worth the visit?** Today that
+   holds only for the last customer, so trouble elsewhere can hide the dim farm. Farm and Dairy had
+   212.4 V at milking, and one safe move gave them 227.2 and 235.4 V. But eight houses on another
+   line had 200.3 V all day, so that move gained under 5%, and the report said "No moves are
+   suggested". In 55 of 4,811 plans that left someone outside with moves to spare, one more safe move
+   would have brought in a voltage that was over 3 V too low.
+2. **Should a plan be allowed to load one phase of the source more heavily?** You've settled that
+   balance there doesn't count, but README.md doesn't say that no current is checked against a fuse
+   or a rating. Take two 6 kW farms on A down the line, and 12 kW on each of B and C at the source's
+   pole, with everyone inside the limits. The plan took the source from 55, 53 and 53 A to 27, 79 and
+   53 A. Of 4,373 feeders with nobody outside, 39 had their highest current there raised by over 25%.
+3. **Should "STILL OUTSIDE" suggest a wider search?** README.md says that the best plan may be
+   missed, and that can be the cure. With 14 customers, the usual search made three moves and left
+   two of them outside, the lowest at 222.3 V with a limit of 231 V. `--width 100` cured everyone in
+   four moves, and took no longer. That happened in 2 of 3,974 plans that left someone outside.
