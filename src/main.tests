@@ -1038,3 +1038,132 @@ test "road order changes nothing in a plan with no moves" {
 
     """
 }
+
+// No move can cure the lane, and its excess dwarfs that of the farms.
+const farms_and_a_dim_lane = """
+  source tx 240
+  limits 216 253
+  times night milking evening
+  wire w 0.25 0.27 0.32 0.28
+  span tx fork ABC w 0.01
+  span fork east ABC w 0.7
+  span fork west ABC w 0.6
+  span west lane A w 0.1
+  customer Farm east A 0.95 1 3 1
+  customer Dairy east A 0.95 1 8 1
+  customer Hall lane A 0.96 6 6 5
+  customer Shop lane A 0.96 6 6 5
+  customer Pump lane A 0.96 6 6 5
+  keep Dairy
+
+  """
+
+test "a farm is cured though there's far more trouble elsewhere" {
+  expect run_on(farms_and_a_dim_lane) == 0
+  expect Stdout.out == """
+    Plan
+      1. Move Farm at pole east from A to C.
+
+      stage   imbalance A  mean losses kW   lowest V  highest V  customers outside
+      now            67.9           3.932  LOW 188.7      234.9                  5
+      move 1         64.8           3.668  LOW 189.0      238.3                  3
+
+      STILL OUTSIDE 216 to 253 V: Hall, Shop, Pump.
+
+    Now
+      time     source kW  loads kW  losses kW         A amps  B amps  C amps   neutral amps
+      night       24.018    20.000      4.018  108.1 @ -22.2     0.0     0.0  108.1 @ -22.2
+      milking     34.274    29.000      5.274  154.2 @ -22.2     0.0     0.0  154.2 @ -22.2
+      evening     19.505    17.000      2.505   87.0 @ -20.9     0.0     0.0   87.0 @ -20.9
+
+      customer  pole  phase    night V  milking V  evening V
+      Farm      east  A          234.7  LOW 211.1      234.9
+      Dairy     east  A          234.7  LOW 211.1      234.9
+      Hall      lane  A      LOW 189.2  LOW 188.7  LOW 200.2
+      Shop      lane  A      LOW 189.2  LOW 188.7  LOW 200.2
+      Pump      lane  A      LOW 189.2  LOW 188.7  LOW 200.2
+
+    After move 1: Farm at pole east from A to C
+      time     source kW  loads kW  losses kW         A amps  B amps        C amps   neutral amps
+      night       23.987    20.000      3.987  103.5 @ -22.3     0.0   4.4 @ 102.0  101.1 @ -20.2
+      milking     33.539    29.000      4.539  136.9 @ -22.1     0.0  13.4 @ 103.8  129.5 @ -17.3
+      evening     19.477    17.000      2.477   82.4 @ -21.0     0.0   4.4 @ 101.9   80.1 @ -18.4
+
+      customer  pole  phase    night V  milking V  evening V
+      Farm      east  C          238.0      235.5      238.0
+      Dairy     east  A          238.1      223.3      238.3
+      Hall      lane  A      LOW 189.3  LOW 189.0  LOW 200.3
+      Shop      lane  A      LOW 189.3  LOW 189.0  LOW 200.3
+      Pump      lane  A      LOW 189.3  LOW 189.0  LOW 200.3
+
+    Checks
+      Every sweep settled to within 1e-9 of the source voltage.
+      Source power equals loads plus losses to within 0.000001 of (total load + 1 VA).
+      The largest difference was 0.000010 VA.
+
+    """
+}
+
+test "the same move isn't worth the visit if the farm is inside the limits already" {
+  expect run_on(farms_and_a_dim_lane.replace("1 8 1", "1 5 1")) == 0
+  expect Stdout.out == """
+    Plan
+      No moves are suggested.
+
+      stage  imbalance A  mean losses kW   lowest V  highest V  customers outside
+      now           65.7           3.716  LOW 188.9      234.9                  3
+
+      STILL OUTSIDE 216 to 253 V: Hall, Shop, Pump.
+
+    Now
+      time     source kW  loads kW  losses kW         A amps  B amps  C amps   neutral amps
+      night       24.018    20.000      4.018  108.1 @ -22.2     0.0     0.0  108.1 @ -22.2
+      milking     30.626    26.000      4.626  137.6 @ -22.0     0.0     0.0  137.6 @ -22.0
+      evening     19.505    17.000      2.505   87.0 @ -20.9     0.0     0.0   87.0 @ -20.9
+
+      customer  pole  phase    night V  milking V  evening V
+      Farm      east  A          234.7      219.7      234.9
+      Dairy     east  A          234.7      219.7      234.9
+      Hall      lane  A      LOW 189.2  LOW 188.9  LOW 200.2
+      Shop      lane  A      LOW 189.2  LOW 188.9  LOW 200.2
+      Pump      lane  A      LOW 189.2  LOW 188.9  LOW 200.2
+
+    Checks
+      Every sweep settled to within 1e-9 of the source voltage.
+      Source power equals loads plus losses to within 0.000001 of (total load + 1 VA).
+      The largest difference was 0.000010 VA.
+
+    """
+}
+
+test "a cure has to fit in the cuts allowed" {
+  expect run_on(farms_and_a_dim_lane, ["--cuts", "0"]) == 0
+  expect Stdout.out == """
+    Plan
+      No moves are suggested.
+
+      stage  imbalance A  mean losses kW   lowest V  highest V  customers outside
+      now           67.9           3.932  LOW 188.7      234.9                  5
+
+      STILL OUTSIDE 216 to 253 V: Farm, Dairy, Hall, Shop, Pump.
+
+    Now
+      time     source kW  loads kW  losses kW         A amps  B amps  C amps   neutral amps
+      night       24.018    20.000      4.018  108.1 @ -22.2     0.0     0.0  108.1 @ -22.2
+      milking     34.274    29.000      5.274  154.2 @ -22.2     0.0     0.0  154.2 @ -22.2
+      evening     19.505    17.000      2.505   87.0 @ -20.9     0.0     0.0   87.0 @ -20.9
+
+      customer  pole  phase    night V  milking V  evening V
+      Farm      east  A          234.7  LOW 211.1      234.9
+      Dairy     east  A          234.7  LOW 211.1      234.9
+      Hall      lane  A      LOW 189.2  LOW 188.7  LOW 200.2
+      Shop      lane  A      LOW 189.2  LOW 188.7  LOW 200.2
+      Pump      lane  A      LOW 189.2  LOW 188.7  LOW 200.2
+
+    Checks
+      Every sweep settled to within 1e-9 of the source voltage.
+      Source power equals loads plus losses to within 0.000001 of (total load + 1 VA).
+      The largest difference was 0.000010 VA.
+
+    """
+}
