@@ -360,3 +360,59 @@ test "a swap or a ring that gains nothing is dropped, though no part of it could
   draft = Draft { moves, score: score_if_safe(circuit, moves) else panic("the limits are wide") }
   expect draft.without_spare_moves(circuit, Score { excess: 0.1, imbalance: 0.1 }).moves.is_empty()
 }
+
+// Nothing can cure these houses, and beside their excess any other gain looks small.
+fn with_trouble_elsewhere(text: Str) -> Text {
+  houses = List.filled_by(6, at => "customer dim{at} away A 1 1.5 1.5\n")
+  "{text}span p0 away A w 1\n{houses.join("")}keep dim0\n"
+}
+
+fn names_outside(plan: Plan) -> Set<Text> {
+  feeder = plan.circuit.feeder
+  var names = Set<Text>()
+  for at, volts in plan.stages[plan.moves.size].readings {
+    if not feeder.limits.has(volts) { names.add(feeder.taps[at % feeder.taps.size].customer) }
+  }
+
+  names
+}
+
+data DrawnOptions { is_narrow: Bool, may_move_spurs: Bool, max_cuts: Choice? }
+
+fn DrawnOptions.width(self) -> Width {
+  if @is_narrow { 1 } else { 50 }
+}
+
+fn DrawnOptions.allowance(self) -> Allowance {
+  Allowance { may_move_spurs: @may_move_spurs, max_cuts: @max_cuts }
+}
+
+fn check_no_cure_is_left(text: Str, max_moves: Size, options: DrawnOptions) {
+  circuit = circuit_of(text)
+  plan = find_plan(circuit, max_moves, options.width(), options.allowance()) catch _unsolved {
+    expect not is_surely_carried(circuit)
+    return
+  }
+
+  for other in all_drafts(plan, min(max_moves - plan.moves.size, 1), options.allowance()) {
+    longer = plan_if_safe(circuit, other.moves) else panic("these drafts are safe")
+    expect names_outside(longer) == names_outside(plan)
+  }
+}
+
+test "no plan ends while one more move would bring a customer inside" (
+  drawn: DrawnFeeder,
+  options: DrawnOptions,
+) {
+  check_no_cure_is_left(drawn.text(), 4, options)
+  for moves in 1..=4 {
+    check_no_cure_is_left(with_trouble_elsewhere(drawn.text()), moves, options)
+  }
+}
+
+test "nor while a spur's move would" (drawn: DrawnRoad, options: DrawnOptions) {
+  check_no_cure_is_left(drawn.text(), 4, options)
+  for moves in 1..=4 {
+    check_no_cure_is_left(with_trouble_elsewhere(drawn.text()), moves, options)
+  }
+}
