@@ -97,3 +97,48 @@ pub fn Estimate.imbalance(self, circuit: Circuit) -> F64 {
 
   if length == 0.0 { 0.0 } else { (squares / length).sqrt() }
 }
+
+pub spec fn is_ever_outside(stage: Estimate, tap: Int, limits: Limits) -> Bool {
+  any flow in stage.flows { not limits.low <= volts_of(flow, tap) <= limits.high }
+}
+
+fn is_outside(stage: Estimate, tap: Size, limits: Limits) -> Bool {
+  require tap < stage.phases.size
+  claim result == is_ever_outside(stage, tap, limits)
+
+  for time in 0..stage.flows.size {
+    if not limits.has(stage.volts(time, tap)) { return true }
+  }
+
+  false
+}
+
+pub fn customers_outside(feeder: feeder.Feeder, stage: Estimate) -> List<Text> {
+  proved require identical(stage.circuit.feeder, feeder)
+  claim every at, tap in feeder.taps {
+    if is_ever_outside(stage, at, feeder.limits) { result.has(tap.customer) }
+  }
+
+  claim every name in result {
+    any at, tap in feeder.taps {
+      tap.customer == name and is_ever_outside(stage, at, feeder.limits)
+    }
+  }
+
+  var names = Set<Text>()
+  for at, tap in feeder.taps {
+    invariant every done in 0..at {
+      if is_ever_outside(stage, done, feeder.limits) { names.has(feeder.taps[done].customer) }
+    }
+
+    invariant every name in names {
+      any done in 0..at {
+        feeder.taps[done].customer == name and is_ever_outside(stage, done, feeder.limits)
+      }
+    }
+
+    if is_outside(stage, at, feeder.limits) { names.add(tap.customer) }
+  }
+
+  names.keys()
+}

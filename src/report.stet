@@ -35,51 +35,6 @@ fn volts_text(volts: F64, limits: Limits) -> Text {
   "{side} {fixed(volts, if volts.is_near(limit, 0.1) { 3 } else { 1 })}"
 }
 
-spec fn is_ever_outside(stage: Estimate, tap: Int, limits: Limits) -> Bool {
-  any flow in stage.flows { not limits.low <= volts_of(flow, tap) <= limits.high }
-}
-
-fn is_outside(stage: Estimate, tap: Size, limits: Limits) -> Bool {
-  require tap < stage.phases.size
-  claim result == is_ever_outside(stage, tap, limits)
-
-  for time in 0..stage.flows.size {
-    if not limits.has(stage.volts(time, tap)) { return true }
-  }
-
-  false
-}
-
-fn customers_outside(feeder: Feeder, stage: Estimate) -> List<Text> {
-  proved require identical(stage.circuit.feeder, feeder)
-  claim every at, tap in feeder.taps {
-    if is_ever_outside(stage, at, feeder.limits) { result.has(tap.customer) }
-  }
-
-  claim every name in result {
-    any at, tap in feeder.taps {
-      tap.customer == name and is_ever_outside(stage, at, feeder.limits)
-    }
-  }
-
-  var names = Set<Text>()
-  for at, tap in feeder.taps {
-    invariant every done in 0..at {
-      if is_ever_outside(stage, done, feeder.limits) { names.has(feeder.taps[done].customer) }
-    }
-
-    invariant every name in names {
-      any done in 0..at {
-        feeder.taps[done].customer == name and is_ever_outside(stage, done, feeder.limits)
-      }
-    }
-
-    if is_outside(stage, at, feeder.limits) { names.add(tap.customer) }
-  }
-
-  names.keys()
-}
-
 fn move_text(plan: Plan, at: Size) -> Text {
   feeder = plan.circuit.feeder
   move = plan.moves[at]
@@ -123,7 +78,7 @@ fn overview(plan: Plan) -> Text {
       kilo(stage.flows.sum(flow => flow.accounts.losses.re) / F64(stage.flows.size)),
       volts_text(lowest, feeder.limits),
       volts_text(highest, feeder.limits),
-      "{customers_outside(feeder, stage).size}",
+      "{estimate.customers_outside(feeder, stage).size}",
     ])
   }
 
@@ -133,11 +88,11 @@ fn overview(plan: Plan) -> Text {
 fn verdict(plan: Plan) -> Text {
   // The all-clear is given exactly when nobody ends up outside the limits at any time.
   claim result.starts_with("  Every customer") == every tap in 0..plan.circuit.feeder.taps.size {
-    not is_ever_outside(plan.stages[plan.moves.size], tap, plan.circuit.feeder.limits)
+    not estimate.is_ever_outside(plan.stages[plan.moves.size], tap, plan.circuit.feeder.limits)
   }
 
   limits = plan.circuit.feeder.limits
-  outside = customers_outside(plan.circuit.feeder, plan.stages[plan.moves.size])
+  outside = estimate.customers_outside(plan.circuit.feeder, plan.stages[plan.moves.size])
   range = "{limits.low} to {limits.high} V"
   if outside.is_empty() {
     return "  Every customer ends up within {range} at every time entered.\n"
