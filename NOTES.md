@@ -22,6 +22,8 @@
    allow.
 8. `--road-order` changes only the order: the same services and spurs go to the same phases, so the
    feeder ends up the same.
+9. No plan ends while one more safe move that my options allow, of a service or spur not yet moved,
+   would bring another customer inside the limits at every time.
 
 ## Other rules
 - "Halfway through" a plan means between two moves, for spurs too. The minutes when a service or a
@@ -41,10 +43,15 @@
   takes 5% off the starting excess or the starting imbalance. With more than 20 loads the share is
   one over their number, counting a three-phase customer as three. It's never under 0.1 V or 0.1 A.
   That's measured against the best shorter plan, and averaged over the extra moves.
+- A *cure* is a move that brings any customer inside the limits at every time. It's always worth the
+  visit, so if the longer plan leaves fewer customers outside, its extra cures aren't counted among
+  the extra moves. A move that only prepares a cure is counted. Plans are still ranked by excess, so
+  the last move allowed may go to something that takes off more than a cure would.
 - No one, two or three of a plan's moves can be left out, with the rest safe in the same order, for
-  less than one move has to gain. What's left after dropping such moves may be chosen over a plan
-  with less excess, if it's behind by less than a move has to gain, and ahead by that on imbalance.
-  All that is judged in the order that the plan has without `--road-order`.
+  less than one move has to gain, unless that would leave another customer outside the limits.
+- What's left after dropping such moves may be chosen over a plan with less excess, if it's behind
+  by less than a move has to gain, is ahead by that on imbalance, and leaves no more customers
+  outside. All that is judged in the order that the plan has without `--road-order`.
 - Rules 1 and 3 come before `--road-order`. If the whole list can't be in road order, each stretch
   of it that safely can is put in road order, the longest first and then the earliest, until none is
   left. That may not be the safe order with the least driving.

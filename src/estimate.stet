@@ -1,6 +1,6 @@
 // The feeder through the whole day, for one arrangement of its services.
 import ./circuit { Circuit }
-import ./feeder { Limits, Phase }
+import ./feeder { Feeder, Limits, Phase }
 import ./laws { Problem }
 import ./sweep { Flow, SweepError }
 
@@ -113,7 +113,7 @@ fn is_outside(stage: Estimate, tap: Size, limits: Limits) -> Bool {
   false
 }
 
-pub fn customers_outside(feeder: feeder.Feeder, stage: Estimate) -> List<Text> {
+pub fn customers_outside(feeder: Feeder, stage: Estimate) -> List<Text> {
   proved require identical(stage.circuit.feeder, feeder)
   claim every at, tap in feeder.taps {
     if is_ever_outside(stage, at, feeder.limits) { result.has(tap.customer) }

@@ -1,7 +1,7 @@
 // Writes a plan out for the electrician: the moves first, then the figures for each stage.
 import unicode { Align }
 import ./conversions
-import ./estimate { Estimate, volts_of }
+import ./estimate { Estimate, customers_outside, is_ever_outside }
 import ./feeder { Feeder, Limits, Phase }
 import ./phasor { Polar }
 import ./plan { Plan }
@@ -78,7 +78,7 @@ fn overview(plan: Plan) -> Text {
       kilo(stage.flows.sum(flow => flow.accounts.losses.re) / F64(stage.flows.size)),
       volts_text(lowest, feeder.limits),
       volts_text(highest, feeder.limits),
-      "{estimate.customers_outside(feeder, stage).size}",
+      "{customers_outside(feeder, stage).size}",
     ])
   }
 
@@ -88,11 +88,11 @@ fn overview(plan: Plan) -> Text {
 fn verdict(plan: Plan) -> Text {
   // The all-clear is given exactly when nobody ends up outside the limits at any time.
   claim result.starts_with("  Every customer") == every tap in 0..plan.circuit.feeder.taps.size {
-    not estimate.is_ever_outside(plan.stages[plan.moves.size], tap, plan.circuit.feeder.limits)
+    not is_ever_outside(plan.stages[plan.moves.size], tap, plan.circuit.feeder.limits)
   }
 
   limits = plan.circuit.feeder.limits
-  outside = estimate.customers_outside(plan.circuit.feeder, plan.stages[plan.moves.size])
+  outside = customers_outside(plan.circuit.feeder, plan.stages[plan.moves.size])
   range = "{limits.low} to {limits.high} V"
   if outside.is_empty() {
     return "  Every customer ends up within {range} at every time entered.\n"

@@ -3,7 +3,7 @@
 import parallel
 import ./circuit { Circuit }
 import ./cuts { a_move_adds_its_own, count_cuts, fewer_moves_cut_no_more, number_cut_off }
-import ./estimate { Estimate }
+import ./estimate { Estimate, customers_outside }
 import ./feeder { Feeder, Phase, Target }
 import ./plan { Move, Plan, plan_if_safe, try_move }
 
@@ -32,10 +32,14 @@ const smallest_gain = 0.1
 // phases.
 const max_left_out = 3
 
-// Lower is better, and the excess over the voltage limits comes first.
-data Score { excess: F64, imbalance: F64 }
+// Lower is better, and the excess over the voltage limits comes first. The number of customers
+// outside them only decides whether a visit is worth making.
+data Score { excess: F64, imbalance: F64, outside: Size }
 
-type Draft { moves: List<Move>, score: Score }
+data Gain { excess: F64, imbalance: F64 }
+
+// `cures` is how many of the moves bring a customer inside the limits.
+type Draft { moves: List<Move>, score: Score, cures: Int }
   claim moves_nobody_twice(@moves)
 
 pub spec fn moves_nobody_twice(moves: [Move]) -> Bool {
@@ -45,7 +49,23 @@ pub spec fn moves_nobody_twice(moves: [Move]) -> Bool {
 }
 
 fn score_of(circuit: Circuit, estimate: Estimate) -> Score {
-  Score { excess: estimate.excess(circuit.feeder.limits), imbalance: estimate.imbalance(circuit) }
+  proved require identical(estimate.circuit, circuit)
+
+  Score {
+    excess: estimate.excess(circuit.feeder.limits),
+    imbalance: estimate.imbalance(circuit),
+    outside: customers_outside(circuit.feeder, estimate).size,
+  }
+}
+
+fn draft_of_plan(plan: Plan) -> Draft {
+  proved require moves_nobody_twice(plan.moves)
+  claim result.moves == plan.moves
+
+  scores = plan.stages.map(stage => score_of(plan.circuit, stage))
+  var cures = 0
+  for at in 0..plan.moves.size { cures += Int(scores[at + 1].outside < scores[at].outside) }
+  Draft { moves: plan.moves, score: scores[plan.moves.size], cures }
 }
 
 fn Draft.rank(self) -> (F64, F64) { (@score.excess, @score.imbalance) }
@@ -59,18 +79,24 @@ fn phases_after(circuit: Circuit, moves: [Move]) -> List<Phase> {
   phases
 }
 
+fn Draft.estimate(self, circuit: Circuit) -> Estimate {
+  Estimate(circuit, phases_after(circuit, @moves)) catch _ {
+    panic("a draft has been solved before")
+  }
+}
+
 // What each move has to gain. Among many customers no one move can do much, so there it's enough to
 // gain an average customer's share.
-fn gain_needed(circuit: Circuit, start: Score) -> Score {
+fn gain_needed(circuit: Circuit, start: Score) -> Gain {
   share = min(worthwhile_share, 1.0 / F64(circuit.feeder.taps.size))
-  Score {
+  Gain {
     excess: max(start.excess * share, smallest_gain),
     imbalance: max(start.imbalance * share, smallest_gain),
   }
 }
 
 // Whether getting from `other` to this score pays for that many visits.
-fn Score.pays_for(self, visits: Int, other: Score, needed: Score) -> Bool {
+fn Score.pays_for(self, visits: Int, other: Score, needed: Gain) -> Bool {
   volts_gained = other.excess - @excess
   amps_gained = other.imbalance - @imbalance
   brings_everyone_inside = @excess == 0.0 and volts_gained > 0.0
@@ -80,10 +106,17 @@ fn Score.pays_for(self, visits: Int, other: Score, needed: Score) -> Bool {
     or amps_gained >= needed.imbalance * F64(visits)
 }
 
-// Whether this draft gains enough over a shorter one to pay for its extra moves.
-fn Draft.is_worth_more_than(self, shorter: Draft, needed: Score) -> Bool {
+// Whether this draft gains enough over a shorter one to pay for its extra moves. A cure pays for
+// its own visit, unless the shorter draft has as many customers inside without it.
+fn Draft.is_worth_more_than(self, shorter: Draft, needed: Gain) -> Bool {
+  extra_cures = if @score.outside < shorter.score.outside {
+    max(@cures - shorter.cures, 0)
+  } else {
+    0
+  }
+
   @score.excess <= shorter.score.excess
-    and @score.pays_for(@moves.size - shorter.moves.size, shorter.score, needed)
+    and @score.pays_for(@moves.size - shorter.moves.size - extra_cures, shorter.score, needed)
 }
 
 // Every way to leave out `count` of the moves, with the rest in the same order.
@@ -104,20 +137,22 @@ fn leaving_out(moves: [Move], count: Size) -> List<List<Move>> {
 }
 
 // The best safe draft that leaves out some moves that aren't worth their visits, if there is one.
-fn Draft.shortened(self, circuit: Circuit, needed: Score) -> Draft? {
+fn Draft.shortened(self, circuit: Circuit, needed: Gain) -> Draft? {
   claim if result is some(draft) { draft.moves.size < @moves.size }
   claim if result is some(draft) {
     every move in draft.moves { @moves.has(move) }
   }
 
+  still_outside = Set.of(customers_outside(circuit.feeder, @estimate(circuit)))
   for count in 1..=max_left_out {
     var drafts = List<Draft>()
     for moves in leaving_out(@moves, count) {
       after = Estimate(circuit, phases_after(circuit, moves)) catch _unsolved { continue }
-      score = score_of(circuit, after)
-      if not @score.pays_for(1, score, needed) and plan_if_safe(circuit, moves) is not none {
-        drafts.push(Draft { moves, score })
-      }
+
+      // One customer's cure isn't spare even if someone else would be inside without it.
+      if not still_outside.has_all(Set.of(customers_outside(circuit.feeder, after))) { continue }
+      if @score.pays_for(1, score_of(circuit, after), needed) { continue }
+      if plan_if_safe(circuit, moves) is some(plan) { drafts.push(draft_of_plan(plan)) }
     }
 
     if drafts.min_by(draft => draft.rank()) is some(best) { return best }
@@ -128,7 +163,7 @@ fn Draft.shortened(self, circuit: Circuit, needed: Score) -> Draft? {
 
 // The best draft of its length may owe its place to a sliver of excess, from a move that does
 // nothing else.
-fn Draft.without_spare_moves(self, circuit: Circuit, needed: Score) -> Draft {
+fn Draft.without_spare_moves(self, circuit: Circuit, needed: Gain) -> Draft {
   claim result.moves.size <= @moves.size
   claim every move in result.moves { @moves.has(move) }
 
@@ -137,10 +172,12 @@ fn Draft.without_spare_moves(self, circuit: Circuit, needed: Score) -> Draft {
 }
 
 // A draft that has lost its spare moves may rank below the best so far. It's still better if it's
-// only a sliver behind on excess, and a visit's worth ahead on balance.
-fn Draft.improves_on(self, best: Draft, needed: Score) -> Bool {
+// only a sliver behind on excess, a visit's worth ahead on balance, and leaves no more outside.
+fn Draft.improves_on(self, best: Draft, needed: Gain) -> Bool {
   @rank() < best.rank()
-    or (@score.pays_for(1, best.score, needed) and not best.score.pays_for(1, @score, needed))
+    or (@score.outside <= best.score.outside
+      and @score.pays_for(1, best.score, needed)
+      and not best.score.pays_for(1, @score, needed))
 }
 
 // The services and spurs to try, in the order of their first customers.
@@ -186,10 +223,7 @@ fn Draft.extensions(self, circuit: Circuit, allowance: Allowance) -> List<Draft>
     every draft in result { allowance.permits(circuit.feeder, draft.moves) }
   }
 
-  before = Estimate(circuit, phases_after(circuit, @moves)) catch _ {
-    panic("a draft has been solved before")
-  }
-
+  before = @estimate(circuit)
   moves = allowance.next_moves(circuit.feeder, @moves)
   drafts = parallel.map(moves, move => @extended(circuit, before, move))
   drafts.filter_map(draft => draft)
@@ -200,7 +234,31 @@ fn Draft.extended(self, circuit: Circuit, before: Estimate, move: Move) -> Draft
   claim if result is some(draft) { draft.moves == @moves + [move] }
 
   after = try_move(circuit, before, move) catch _refusal { return none }
-  Draft { moves: @moves + [move], score: score_of(circuit, after) }
+  score = score_of(circuit, after)
+  Draft { moves: @moves + [move], score, cures: @cures + Int(score.outside < @score.outside) }
+}
+
+// Adds moves that bring customers inside the limits, for as long as there's one that's allowed. The
+// beam can't be relied on for those, since it may not hold this draft. Each round leaves fewer
+// customers outside, so this ends.
+fn Draft.with_cures(
+  self,
+  circuit: Circuit,
+  allowance: Allowance,
+  max_moves: Size,
+  needed: Gain,
+) -> Draft {
+  claim if @moves.size <= max_moves { result.moves.size <= max_moves }
+  claim if allowance.permits(circuit.feeder, @moves) {
+    allowance.permits(circuit.feeder, result.moves)
+  }
+
+  if @moves.size >= max_moves or @score.outside == 0 { return self }
+  cures = @extensions(circuit, allowance).filter(draft => draft.cures > @cures)
+  cured = cures.min_by(draft => draft.rank()) else return self
+  lean = cured.without_spare_moves(circuit, needed)
+  proof fewer_moves_cut_no_more(circuit.feeder, lean.moves, cured.moves, circuit.feeder.taps.size)
+  lean.with_cures(circuit, allowance, max_moves, needed)
 }
 
 // How many more customers a draft may cut off, up to the most that its later moves could use.
@@ -258,16 +316,17 @@ fn propose(
   feeder = circuit.feeder
   targets = allowance.targets(feeder)
   largest_cut = targets.map(target => feeder.taps_of(target).size).max() else return []
-  var best = Draft { moves: [], score: start }
+  longest = min(max_moves, targets.size)
+  var best = Draft { moves: [], score: start, cures: 0 }
   var beam: List<Draft> = [best]
-  for length in 0..max_moves {
+  for length in 0..longest {
     invariant best.moves.size <= length and every draft in beam { draft.moves.size == length }
     invariant allowance.permits(feeder, best.moves)
     invariant every draft in beam { allowance.permits(feeder, draft.moves) }
 
     var ranked = beam.flat_map(draft => draft.extensions(circuit, allowance))
-    if ranked.is_empty() { break }
     ranked.sort_by(draft => draft.rank())
+    earlier = copy best.moves
     for draft in ranked {
       invariant allowance.permits(feeder, best.moves)
 
@@ -278,7 +337,12 @@ fn propose(
       if best.moves.size > length { break }
     }
 
-    usable = (min(max_moves, targets.size) - length - 1) * largest_cut
+    // A plan that had room for a cure last time, and hasn't changed, still has none.
+    if best.moves != earlier or earlier.size == length {
+      best = best.with_cures(circuit, allowance, length + 1, needed)
+    }
+
+    usable = (longest - length - 1) * largest_cut
     beam =
       best_distinct(circuit, ranked, width, draft => draft.cuts_left(feeder, allowance, usable))
   }

@@ -74,7 +74,7 @@ fn count_moved(plan: Plan) -> Int {
 
 // Every safe plan of up to `left` more moves, found without the beam.
 fn all_drafts(plan: Plan, left: Int, allowance: Allowance) -> List<Draft> {
-  var drafts: List<Draft> = [Draft { moves: plan.moves, score: final_score(plan) }]
+  var drafts: List<Draft> = [draft_of_plan(plan)]
   if left == 0 { return drafts }
   feeder = plan.circuit.feeder
   var targets = List.filled_by(feeder.taps.size, tap => Target.service(tap))
@@ -107,7 +107,7 @@ fn compare_with_every_plan(circuit: Circuit, allowance: Allowance) {
 
   expect plan.moves.size <= 2
   if allowance.max_cuts is some(most) { expect count_moved(plan) <= most }
-  found = Draft { moves: plan.moves, score: final_score(plan) }
+  found = draft_of_plan(plan)
   needed = gain_needed(circuit, score_of(circuit, plan.stages[0]))
   others = all_drafts(Plan(circuit), 2, allowance)
     .filter(other => other.shortened(circuit, needed) is none)
@@ -222,7 +222,8 @@ test "a lopsided feeder gets a plan even if each of its customers is small" {
 fn draft_of(move_count: Size, excess: F64, imbalance: F64) -> Draft {
   Draft {
     moves: List.filled_by(move_count, tap => Move { target: :service(tap), to: :b }),
-    score: Score { excess, imbalance },
+    score: Score { excess, imbalance, outside: Int(excess > 0.0) },
+    cures: Int(excess == 0.0),
   }
 }
 
@@ -234,15 +235,15 @@ test "a move has to gain 5%, or one load's share, and at least a tenth" {
     each((1, 100.0, 5.0), (6, 100.0, 5.0), (7, 210.0, 10.0), (1, 1.0, 0.1), (1, 0.0, 0.1))
   lines = List.filled_by(mills, number => "mill{number} end ABC 1 1")
   circuit = circuit_of(one_span("216 253", "noon", lines.map(line => line[..])))
-  expect gain_needed(circuit, Score { excess: start, imbalance: 7.0 }).excess
+  expect gain_needed(circuit, Score { excess: start, imbalance: 7.0, outside: 1 }).excess
     .is_near(expected, 1e-12)
-  expect gain_needed(circuit, Score { excess: 7.0, imbalance: start }).imbalance
+  expect gain_needed(circuit, Score { excess: 7.0, imbalance: start, outside: 1 }).imbalance
     .is_near(expected, 1e-12)
 }
 
 // Against one move that leaves 10 V and 20 A, where each further move has to gain 1 V or 2 A.
 fn is_chosen(move_count: Size, excess: F64, imbalance: F64) -> Bool {
-  needed = Score { excess: 1.0, imbalance: 2.0 }
+  needed = Gain { excess: 1.0, imbalance: 2.0 }
   draft_of(move_count, excess, imbalance).is_worth_more_than(draft_of(1, 10.0, 20.0), needed)
 }
 
@@ -349,16 +350,16 @@ test "a move that gains little is kept if the next one isn't safe without it" {
   lane = "span tx lane A w 1\ncustomer cabin lane A 1 4.2 4.2"
   circuit = circuit_of(one_span("216 253", "dawn dusk", customers) + lane)
   moves = [Move { target: :service(2), to: :c }, Move { target: :service(1), to: :b }]
-  draft = Draft { moves, score: score_if_safe(circuit, moves) else panic("that order is safe") }
-  expect draft.without_spare_moves(circuit, Score { excess: 5.0, imbalance: 99.0 }).moves == moves
+  draft = draft_of_plan(plan_if_safe(circuit, moves) else panic("that order is safe"))
+  expect draft.without_spare_moves(circuit, Gain { excess: 5.0, imbalance: 99.0 }).moves == moves
 }
 
 test "a swap or a ring that gains nothing is dropped, though no part of it could be" {
   circuit = circuit_of(one_span("180 260", "noon", ["x end A 1 2", "y end B 1 2", "z end C 1 2"]))
   phases: List<Phase> = each([:b, :a], [:b, :c, :a])
   moves = List.filled_by(phases.size, tap => Move { target: :service(tap), to: phases[tap] })
-  draft = Draft { moves, score: score_if_safe(circuit, moves) else panic("the limits are wide") }
-  expect draft.without_spare_moves(circuit, Score { excess: 0.1, imbalance: 0.1 }).moves.is_empty()
+  draft = draft_of_plan(plan_if_safe(circuit, moves) else panic("the limits are wide"))
+  expect draft.without_spare_moves(circuit, Gain { excess: 0.1, imbalance: 0.1 }).moves.is_empty()
 }
 
 // Nothing can cure these houses, and beside their excess any other gain looks small.
@@ -415,4 +416,37 @@ test "nor while a spur's move would" (drawn: DrawnRoad, options: DrawnOptions) {
   for moves in 1..=4 {
     check_no_cure_is_left(with_trouble_elsewhere(drawn.text()), moves, options)
   }
+}
+
+test "a cure is suggested however little it gains, and is never dropped as spare" {
+  // Together the farm and the lamp get 210 V, and the farm alone gets 210.03 V. The two barns are
+  // on a line of their own, and are inside the limits.
+  text = one_span("210.01 253", "dawn dusk", ["farm end A 1 4.195 0", "lamp end A 1 0.005 0"]) + """
+    span tx west ABC w 1
+    customer barn west A 1 2 2
+    customer byre west A 1 2 2
+    keep farm byre
+
+    """
+  plan = find_plan(circuit_of(with_trouble_elsewhere(text.replace("tx", "p0"))), 4, each(1, 50))
+  expect Set.of(plan.moves.map(move => move.target)) == Set.of([Target.service(1), :service(2)])
+  expect names_outside(plan).all(name => name.starts_with("dim"))
+}
+
+test "a move that only prepares a cure has to gain as much as any other" {
+  // The farm needs both lamps gone. That's worth two visits if it leaves everyone inside.
+  text = """
+    source p0 230
+    limits 209.99 253
+    times dawn dusk
+    wire w 0.5 0 0.5 0
+    span p0 gate ABC w 0.5
+    span gate end A w 0.5
+    customer farm end A 1 4.2 0
+    customer lamp gate A 1 0.01 0
+    customer porch gate A 1 0.01 0
+
+    """
+  expect find_plan(circuit_of(text), 4, 50).moves.size == 2
+  expect find_plan(circuit_of(with_trouble_elsewhere(text)), 4, 50).moves.is_empty()
 }
