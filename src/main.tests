@@ -1167,3 +1167,159 @@ test "a cure has to fit in the cuts allowed" {
 
     """
 }
+
+// Moving Shop on the way out would take Farm to 194.1 V.
+const shop_has_to_wait = """
+  source p0 240
+  limits 216 253
+  times milking
+  wire w 0.25 0.27 0.32 0.28
+  span p0 p1 ABC w 0.2
+  span p1 p2 ABC w 0.1
+  span p2 p3 ABC w 0.2
+  span p3 p4 ABC w 0.3
+  customer Hall p1 C 0.95 7
+  customer Shop p2 C 0.95 4
+  customer Barn p3 A 0.95 5
+  customer Farm p4 A 0.95 6
+  customer Dairy p4 A 0.95 5
+  keep Barn
+
+  """
+
+test "a list that can't be in road order is no longer to drive, and says so" {
+  expect run_on(shop_has_to_wait, ["--road-order"]) == 0
+  expect Stdout.out == """
+    Plan
+      1. Move Farm at pole p4 from A to B.
+      2. Move Dairy at pole p4 from A to C.
+      3. Move Shop at pole p2 from C to A.
+      NOT IN ROAD ORDER, for safety. Make the moves in the order listed.
+
+      stage   imbalance A  mean losses kW   lowest V  highest V  customers outside
+      now            68.4           2.412  LOW 201.8      234.5                  3
+      move 1         28.5           0.794      223.6      235.4                  0
+      move 2         29.1           0.807      226.3      240.6                  0
+      move 3         20.1           0.624      230.8      236.2                  0
+
+      Every customer ends up within 216 to 253 V at every time entered.
+
+    Now
+      time     source kW  loads kW  losses kW        A amps  B amps        C amps  neutral amps
+      milking     29.412    27.000      2.412  81.9 @ -23.2     0.0  49.4 @ 102.9   66.3 @ 13.9
+
+      customer  pole  phase  milking V
+      Hall      p1    C          234.5
+      Shop      p2    C          234.0
+      Barn      p3    A      LOW 214.2
+      Farm      p4    A      LOW 201.8
+      Dairy     p4    A      LOW 201.8
+
+    After move 1: Farm at pole p4 from A to B
+      time     source kW  loads kW  losses kW        A amps         B amps        C amps  neutral amps
+      milking     27.794    27.000      0.794  46.6 @ -19.3  26.8 @ -140.6  49.2 @ 101.6   20.6 @ 49.8
+
+      customer  pole  phase  milking V
+      Hall      p1    C          235.3
+      Shop      p2    C          235.2
+      Barn      p3    A          228.2
+      Farm      p4    B          235.4
+      Dairy     p4    A          223.6
+
+    After move 2: Dairy at pole p4 from A to C
+      time     source kW  loads kW  losses kW        A amps         B amps        C amps  neutral amps
+      milking     27.807    27.000      0.807  21.9 @ -19.2  27.4 @ -137.6  73.4 @ 100.2  48.2 @ 105.1
+
+      customer  pole  phase  milking V
+      Hall      p1    C          231.6
+      Shop      p2    C          229.6
+      Barn      p3    A          240.6
+      Farm      p4    B          230.1
+      Dairy     p4    C          226.3
+
+    After move 3: Shop at pole p2 from C to A
+      time     source kW  loads kW  losses kW        A amps         B amps        C amps  neutral amps
+      milking     27.624    27.000      0.624  40.2 @ -19.2  27.3 @ -138.6  54.2 @ 100.9   23.1 @ 71.6
+
+      customer  pole  phase  milking V
+      Hall      p1    C          234.5
+      Shop      p2    A          236.2
+      Barn      p3    A          234.8
+      Farm      p4    B          231.4
+      Dairy     p4    C          230.8
+
+    Checks
+      Every sweep settled to within 1e-9 of the source voltage.
+      Source power equals loads plus losses to within 0.000001 of (total load + 1 VA).
+      The largest difference was 0.000015 VA.
+
+    """
+}
+
+test "there's no such warning unless road order is asked for" {
+  expect run_on(shop_has_to_wait) == 0
+  expect Stdout.out == """
+    Plan
+      1. Move Farm at pole p4 from A to B.
+      2. Move Dairy at pole p4 from A to C.
+      3. Move Shop at pole p2 from C to A.
+
+      stage   imbalance A  mean losses kW   lowest V  highest V  customers outside
+      now            68.4           2.412  LOW 201.8      234.5                  3
+      move 1         28.5           0.794      223.6      235.4                  0
+      move 2         29.1           0.807      226.3      240.6                  0
+      move 3         20.1           0.624      230.8      236.2                  0
+
+      Every customer ends up within 216 to 253 V at every time entered.
+
+    Now
+      time     source kW  loads kW  losses kW        A amps  B amps        C amps  neutral amps
+      milking     29.412    27.000      2.412  81.9 @ -23.2     0.0  49.4 @ 102.9   66.3 @ 13.9
+
+      customer  pole  phase  milking V
+      Hall      p1    C          234.5
+      Shop      p2    C          234.0
+      Barn      p3    A      LOW 214.2
+      Farm      p4    A      LOW 201.8
+      Dairy     p4    A      LOW 201.8
+
+    After move 1: Farm at pole p4 from A to B
+      time     source kW  loads kW  losses kW        A amps         B amps        C amps  neutral amps
+      milking     27.794    27.000      0.794  46.6 @ -19.3  26.8 @ -140.6  49.2 @ 101.6   20.6 @ 49.8
+
+      customer  pole  phase  milking V
+      Hall      p1    C          235.3
+      Shop      p2    C          235.2
+      Barn      p3    A          228.2
+      Farm      p4    B          235.4
+      Dairy     p4    A          223.6
+
+    After move 2: Dairy at pole p4 from A to C
+      time     source kW  loads kW  losses kW        A amps         B amps        C amps  neutral amps
+      milking     27.807    27.000      0.807  21.9 @ -19.2  27.4 @ -137.6  73.4 @ 100.2  48.2 @ 105.1
+
+      customer  pole  phase  milking V
+      Hall      p1    C          231.6
+      Shop      p2    C          229.6
+      Barn      p3    A          240.6
+      Farm      p4    B          230.1
+      Dairy     p4    C          226.3
+
+    After move 3: Shop at pole p2 from C to A
+      time     source kW  loads kW  losses kW        A amps         B amps        C amps  neutral amps
+      milking     27.624    27.000      0.624  40.2 @ -19.2  27.3 @ -138.6  54.2 @ 100.9   23.1 @ 71.6
+
+      customer  pole  phase  milking V
+      Hall      p1    C          234.5
+      Shop      p2    A          236.2
+      Barn      p3    A          234.8
+      Farm      p4    B          231.4
+      Dairy     p4    C          230.8
+
+    Checks
+      Every sweep settled to within 1e-9 of the source voltage.
+      Source power equals loads plus losses to within 0.000001 of (total load + 1 VA).
+      The largest difference was 0.000015 VA.
+
+    """
+}
