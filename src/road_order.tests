@@ -1,6 +1,8 @@
 import ./feeder { Phase, Target }
 import ./estimate
-import ./helpers { Choice, DrawnFeeder, DrawnRoad, circuit_of, is_surely_carried, one_span, road }
+import ./helpers {
+  Choice, DrawnCustomer, DrawnFeeder, DrawnRoad, circuit_of, is_surely_carried, one_span, road,
+}
 
 // Each move is a customer's name, and the phase that they go to.
 fn plan_for(text: Str, moves: [(Str, Phase)]) -> Plan {
@@ -74,6 +76,24 @@ fn met_from(feeder: Feeder, pole: Size, moves: [Move]) -> List<Move> {
   met
 }
 
+// Every span that's driven from the source to each move in turn, and home again, by its far pole.
+fn spans_driven(feeder: Feeder, moves: [Move]) -> List<Size> {
+  var spans = List<Size>(), here = feeder.route_to(0)
+  for pole in moves.map(move => feeder.pole_of(move.target)) + [0] {
+    there = feeder.route_to(pole)
+    spans += here.filter(far => not there.has(far)) + there.filter(far => not here.has(far))
+    here = there
+  }
+
+  spans.sorted()
+}
+
+// In metres, which are whole for every span in these tests.
+fn drive(feeder: Feeder, moves: [Move]) -> F64 {
+  spans_driven(feeder, moves)
+    .sum(far => ((feeder.poles[far].span?.length else 0.0) * 1000.0).round())
+}
+
 data DrawnMove { tap: Choice, to: Choice }
 
 // The plan has whichever of the drawn moves are safe, however little they help.
@@ -96,6 +116,8 @@ fn check_any_plan(text: Str, drawn_moves: [DrawnMove]) {
   in_road_order = met_from(feeder, 0, plan.moves)
   if plan_if_safe(circuit, in_road_order) is not none { expect moves == in_road_order }
 
+  expect drive(feeder, moves) <= drive(feeder, plan.moves)
+
   // It has the same moves, in the same order at each pole, and they end the same way.
   expect met_from(feeder, 0, moves) == in_road_order
   expect arranged.stages[moves.size].readings == plan.stages[moves.size].readings
@@ -117,4 +139,18 @@ test "a plan keeps its moves, and leaves road order only where that's unsafe" (
 
 test "so does a plan with spurs" (drawn: DrawnRoad, moves: [DrawnMove; 20]) {
   check_any_plan(drawn.text(), moves)
+}
+
+// The limits are tight and the line is straight, so moves often have to wait for a farther one.
+test "so does a plan on a crowded line" (customers: [DrawnCustomer; 7], moves: [DrawnMove; 30]) {
+  var text = "source p0 240\nlimits 226 246\ntimes milking\nwire w 0.25 0.27 0.32 0.28\n"
+  for pole in 0..4 { text.add("span p{pole} p{pole + 1} ABC w 0.1\n") }
+  for at, customer in customers {
+    phase = Phase.all[(at + customer.phase) % 3].letter
+    text.add(
+      "customer c{at} p{(at + customer.pole) % 4 + 1} {phase} 0.95 {customer.loads[0] + 3}\n"
+    )
+  }
+
+  check_any_plan(text, moves)
 }

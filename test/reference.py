@@ -19,6 +19,7 @@ from feeders import SOURCE_VOLTS, WIRES, invent
 
 SOURCE = {"N": 0} | {p: cmath.rect(SOURCE_VOLTS, -at * math.tau / 3) for at, p in enumerate("ABC")}
 MILLIVOLT = 0.001
+WARNING = "  NOT IN ROAD ORDER, for safety. Make the moves in the order listed."
 
 
 def inverse(matrix):
@@ -171,7 +172,9 @@ def check(feeder, may_move_spurs=False, max_cuts=None, options=()):
     report = subprocess.run(command, check=True, capture_output=True, text=True).stdout
     moves = re.findall(r"\d\. Move (.+) at pole p(\d+) from (\w) to (\w)\.(?:\n {5}It cuts off (.+)\.)?", report)
     top, now, *stages = re.split(r"^(?:Now|After move)", report, flags=re.MULTILINE)
-    _, overview, verdict, _ = top.split("\n\n")
+    steps, overview, verdict, _ = top.split("\n\n")
+    doubles_back = "--road-order" in options and moves != in_road_order(feeder, moves)
+    assert report.count(WARNING) == steps.endswith("\n" + WARNING) == doubles_back
     _, first_summary, *summaries = cells(overview)
 
     network = Network(feeder)
@@ -205,6 +208,16 @@ def check(feeder, may_move_spurs=False, max_cuts=None, options=()):
 def in_road_order(feeder, moves, pole=0):
     beyond = [in_road_order(feeder, moves, span.end) for span in feeder.spans if span.start == pole]
     return sum(beyond, [move for move in moves if int(move[1]) == pole])
+
+
+def round_trip(feeder, moves):
+    """A span is driven whenever one stop is beyond it and the next isn't, or the other way round."""
+    stops = [0, *(int(move[1]) for move in moves), 0]
+    km = 0
+    for span in feeder.spans:
+        beyond = feeder.beyond(span.end)
+        km += span.km * sum((here in beyond) != (there in beyond) for here, there in zip(stops, stops[1:]))
+    return km
 
 
 def is_safe(feeder, moves):
@@ -250,6 +263,7 @@ def check_road_order(feeder, may_move_spurs, max_cuts, options):
     wanted = in_road_order(feeder, usual)
     assert in_road_order(feeder, moves) == wanted
     assert (moves == wanted) == is_safe(feeder, wanted)
+    assert round_trip(feeder, moves) <= round_trip(feeder, usual)
     return moves != usual, moves != wanted
 
 
