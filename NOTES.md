@@ -1,10 +1,9 @@
 # Notes
 
 ## Open questions for the owner
-1. Should the report say so when `--road-order` can't be followed all the way? Road order would
-   break rule 1 in 106 of 372 plans with two or more moves on invented feeders, so those lists still
-   double back. The report adds no words, since the option is to change only the order. Someone who
-   sorted such a list by hand could harm a customer.
+1. Should two or more moves that cure a customer only together be worth their visits too? I took
+   "other moves have to gain what they do today" to mean no, unless they bring the last customer
+   inside. So trouble elsewhere can still hide a cure that takes two small moves.
 
 ## Rules that must always hold
 1. No move pushes a customer outside my voltage limits at any time of day that I entered, wherever
@@ -24,6 +23,8 @@
    feeder ends up the same.
 9. No plan ends while one more safe move that my options allow, of a service or spur not yet moved,
    would bring another customer inside the limits at every time.
+10. `--road-order` never lengthens my round trip from the source, along the spans, and tells me
+    whenever the list isn't wholly in road order.
 
 ## Other rules
 - "Halfway through" a plan means between two moves, for spurs too. The minutes when a service or a
@@ -54,7 +55,8 @@
   outside. All that is judged in the order that the plan has without `--road-order`.
 - Rules 1 and 3 come before `--road-order`. If the whole list can't be in road order, each stretch
   of it that safely can is put in road order, the longest first and then the earliest, until none is
-  left. That may not be the safe order with the least driving.
+  left. A stretch stays as it is if the round trip would then be longer than without the option.
+  That may not be the safe order with the least driving.
 - Moves at the same pole keep their order even then, and even if exchanging them would make road
   order safe.
 - The voltage limits come before balance, so a plan may raise the imbalance or the losses by any

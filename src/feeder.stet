@@ -261,3 +261,17 @@ pub fn Feeder.route_to(self, pole: Size) -> List<Size> {
 
   route.reversed()
 }
+
+// The spans on the way from one pole to another, each by the position of the pole that it leads to.
+pub fn Feeder.spans_between(self, one: Size, other: Size) -> List<Size> {
+  var spans = List<Size>(), near = min(one, other), far = max(one, other)
+  while near != far {
+    // A pole comes after the one that feeds it, so `near` can't be beyond `far`.
+    spans.push(far)
+    from = @poles[far].span?.from else panic("only the source lacks a span")
+    far = max(near, from)
+    near = min(near, from)
+  }
+
+  spans
+}

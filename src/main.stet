@@ -34,7 +34,7 @@ fn advise(options: Options) -> Text {
   feeder = feeder_file.parse(io.read_text(options.feeder.path()))
   allowance = search.Allowance { may_move_spurs: options.spurs, max_cuts: options.cuts }
   plan = search.find_plan(Circuit(feeder), options.moves, options.width, allowance)
-  report.write(if options.road_order { road_order.arrange(plan) } else { plan })
+  report.write(if options.road_order { road_order.arrange(plan) } else { plan }, options.road_order)
 }
 
 // Prints the message on standard error, with any control characters escaped, and returns the code.

@@ -5,6 +5,7 @@ import ./estimate { Estimate, customers_outside, is_ever_outside }
 import ./feeder { Feeder, Limits, Phase }
 import ./phasor { Polar }
 import ./plan { Plan }
+import ./road_order
 import ./sweep
 
 // The first `left_columns` columns hold names, and the rest hold figures.
@@ -61,6 +62,11 @@ fn steps(plan: Plan) -> Text {
   }
 
   text
+}
+
+fn order_warning(plan: Plan, wants_road_order: Bool) -> Str {
+  if not wants_road_order or road_order.is_followed_by(plan) { return "" }
+  "  NOT IN ROAD ORDER, for safety. Make the moves in the order listed.\n"
 }
 
 fn overview(plan: Plan) -> Text {
@@ -143,9 +149,13 @@ fn checks(plan: Plan) -> Text {
     """
 }
 
-pub fn write(plan: Plan) -> Text {
+pub fn write(plan: Plan, wants_road_order: Bool = false) -> Text {
   feeder = plan.circuit.feeder
-  var parts: List<Text> = ["Plan\n" + steps(plan), overview(plan), verdict(plan)]
+  var parts: List<Text> = [
+    "Plan\n" + steps(plan) + order_warning(plan, wants_road_order),
+    overview(plan),
+    verdict(plan),
+  ]
   for at, stage in plan.stages {
     title = if at == 0 { "Now" } else { "After move {at}: {move_text(plan, at - 1)}" }
     parts.push("{title}\n{power_table(feeder, stage)}")

@@ -1,5 +1,6 @@
 // Lists a plan's moves in the order that the electrician drives to them, as far as that's safe. One
 // move may make room for another, so an order is only used if each of its stages passes the check.
+// Sorting just a part of the list can lengthen the drive, so that's checked too.
 import ./cuts { fewer_moves_cut_no_more }
 import ./feeder { Feeder, cuts_off }
 import ./plan { Move, Plan, plan_if_safe }
@@ -16,18 +17,44 @@ fn along_the_road(feeder: Feeder, moves: [Move]) -> List<Move> {
   moves.sorted_by(move => feeder.route_to(feeder.pole_of(move.target)))
 }
 
-// The plan with one more stretch of its list in road order, if that can be done safely. The longest
-// comes first, so the whole list is tried before any part of it.
-fn with_a_stretch_sorted(plan: Plan) -> Plan? {
-  claim if result is some(sorted) { is_reordering(sorted, plan) }
+pub fn is_followed_by(plan: Plan) -> Bool {
+  plan.moves == along_the_road(plan.circuit.feeder, plan.moves)
+}
 
+// The drive from the source to each move in turn, and home again. It's added up span by span, and
+// not leg by leg, so that rounding can't count against road order, which drives each span least.
+fn round_trip(feeder: Feeder, moves: [Move]) -> F64 {
+  var times_driven = List.filled(feeder.poles.size, 0), here = 0
+  for stop in moves.map(move => feeder.pole_of(move.target)) + [0] {
+    for pole in feeder.spans_between(here, stop) { times_driven[pole] += 1 }
+    here = stop
+  }
+
+  var length = 0.0
+  for at, pole in feeder.poles {
+    if pole.span is some(span) { length += span.length * F64(times_driven[at]) }
+  }
+
+  length
+}
+
+// The plan with one more stretch of its list in road order, if that can be done safely and within
+// the longest drive. The longest stretch comes first, so the whole list is tried before any part.
+fn with_a_stretch_sorted(plan: Plan, longest_drive: F64) -> Plan? {
+  claim if result is some(sorted) {
+    is_reordering(sorted, plan) and round_trip(plan.circuit.feeder, sorted.moves) <= longest_drive
+  }
+
+  feeder = plan.circuit.feeder
   moves = plan.moves
   for size in reverse 2..=moves.size {
     for start in 0..=moves.size - size {
       end = start + size
-      stretch = along_the_road(plan.circuit.feeder, moves[start..end])
+      stretch = along_the_road(feeder, moves[start..end])
       if stretch == moves[start..end] { continue }
-      if plan_if_safe(plan.circuit, moves[..start] + stretch + moves[end..]) is some(sorted) {
+      reordered = moves[..start] + stretch + moves[end..]
+      if round_trip(feeder, reordered) <= longest_drive
+          and plan_if_safe(plan.circuit, reordered) is some(sorted) {
         return sorted
       }
     }
@@ -37,11 +64,22 @@ fn with_a_stretch_sorted(plan: Plan) -> Plan? {
 }
 
 // Each round leaves fewer pairs of moves out of road order, so this ends.
-pub fn arrange(plan: Plan) -> Plan {
+fn with_stretches_sorted(plan: Plan, longest_drive: F64) -> Plan {
   claim is_reordering(result, plan)
+  claim result.moves == plan.moves or round_trip(plan.circuit.feeder, result.moves) <= longest_drive
 
-  sorted = with_a_stretch_sorted(plan) else return plan
-  arrange(sorted)
+  sorted = with_a_stretch_sorted(plan, longest_drive) else return plan
+  with_stretches_sorted(sorted, longest_drive)
+}
+
+pub fn arrange(plan: Plan) -> Plan {
+  spec feeder = plan.circuit.feeder
+
+  claim is_reordering(result, plan)
+  claim result.moves == plan.moves
+    or round_trip(feeder, result.moves) <= round_trip(feeder, plan.moves)
+
+  with_stretches_sorted(plan, round_trip(plan.circuit.feeder, plan.moves))
 }
 
 // By any stage, a tap is on the phase of a move that cut it off, or else where it started.

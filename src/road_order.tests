@@ -50,13 +50,17 @@ test "a move stays ahead of a nearer one that would harm someone without it" {
   expect names(arrange(plan)) == expected
 }
 
-test "the moves around those two are still put in road order" {
+test "the moves around those two are still put in road order, if the drive is no longer" {
   text = two_spans("216 253", needs_room + ["hut tx A 1 1 1"]) + """
     span far gate ABC w 0.01
     customer lamp gate A 1 0 0
     """
-  plan = plan_for(text, [("lamp", :c), ("pump", :c), ("barn", :b), ("hut", :b)])
-  expect names(arrange(plan)) == "hut pump barn lamp"
+  zigzag = plan_for(text, [("lamp", :c), ("pump", :c), ("hut", :b), ("barn", :b)])
+  expect names(arrange(zigzag)) == "hut pump barn lamp"
+
+  // That order is 2.06 km, and this one is only 2.04 km.
+  out_and_back = plan_for(text, [("lamp", :c), ("pump", :c), ("barn", :b), ("hut", :b)])
+  expect names(arrange(out_and_back)) == "pump lamp barn hut"
 }
 
 test "road order isn't used if one of its stages can't be solved" {
@@ -116,7 +120,9 @@ fn check_any_plan(text: Str, drawn_moves: [DrawnMove]) {
   in_road_order = met_from(feeder, 0, plan.moves)
   if plan_if_safe(circuit, in_road_order) is not none { expect moves == in_road_order }
 
+  expect is_followed_by(arranged) == (moves == in_road_order)
   expect drive(feeder, moves) <= drive(feeder, plan.moves)
+  expect round_trip(feeder, plan.moves).is_near(drive(feeder, plan.moves) / 1000.0, 1e-9)
 
   // It has the same moves, in the same order at each pole, and they end the same way.
   expect met_from(feeder, 0, moves) == in_road_order
@@ -125,12 +131,18 @@ fn check_any_plan(text: Str, drawn_moves: [DrawnMove]) {
   for end in 0..=moves.size {
     for start in 0..end {
       other = moves[..start] + met_from(feeder, 0, moves[start..end]) + moves[end..]
-      expect other == moves or plan_if_safe(circuit, other) is none
+
+      // Rounding may count against a drive that's just as long over other spans.
+      is_short_enough = drive(feeder, other) < drive(feeder, plan.moves)
+        or spans_driven(feeder, other) == spans_driven(feeder, plan.moves)
+      if is_short_enough {
+        expect other == moves or plan_if_safe(circuit, other) is none
+      }
     }
   }
 }
 
-test "a plan keeps its moves, and leaves road order only where that's unsafe" (
+test "a plan keeps its moves, and leaves road order only where that's unsafe or longer" (
   drawn: DrawnFeeder,
   moves: [DrawnMove; 20],
 ) {
