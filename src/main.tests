@@ -1323,3 +1323,20 @@ test "there's no such warning unless road order is asked for" {
 
     """
 }
+
+test "a customer on another line doesn't block a cure" {
+  feeder = """
+    source tx 7200
+    limits 6840 7560
+    times noon
+    wire w 0.25 0.27 0.32 0.28
+    span tx east ABC w 20
+    span tx west A w 18.6
+    customer Farm east A 0.9 130
+    customer Dairy east A 0.9 140
+    customer Solar west A 0.95 {each(-312, -313, -314)}
+    """
+  expect run_on(feeder) == 0
+  expect Stdout.out.starts_with("Plan\n  1. Move Dairy at pole east from A to B.\n\n")
+  expect Stdout.out.contains("\n  STILL OUTSIDE 6840 to 7560 V: Solar.\n")
+}
