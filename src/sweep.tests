@@ -1,4 +1,4 @@
-import ./helpers { DrawnFeeder, circuit_of, is_surely_carried, one_span }
+import ./helpers { DrawnCustomer, DrawnFeeder, circuit_of, is_surely_carried, one_span }
 
 fn solve_one_span(customers: [Str]) -> Flow {
   circuit = circuit_of(one_span("216 253", "noon", customers))
@@ -105,4 +105,28 @@ test "each pole passes on the current that its own loads don't use" (drawn: Draw
       expect delivered.re.is_near(taps.sum(tap => tap.kilowatts[0] * 1000.0), 1e-3)
     }
   }
+}
+
+// They have to be the same to the last bit, since any difference could tip a voltage's rounding.
+test "a line's voltages don't depend on another line from the source" (
+  drawn: DrawnFeeder,
+  farm: DrawnCustomer,
+  barn: DrawnCustomer,
+) {
+  text = drawn.text() + "span p0 east ABC w 0.5\nspan east gate ABC w 0.1\n"
+  alone = circuit_of(text)
+  expected = solve(alone, 0, alone.starting_phases()) catch :not_settled {
+    expect not is_surely_carried(alone)
+    return
+  }
+
+  both = circuit_of(
+    text + """
+      customer farm gate {Phase.all[farm.phase % 3].letter} 0.9 {farm.loads[0]} 0
+      customer barn east {Phase.all[barn.phase % 3].letter} 0.9 {barn.loads[0]} 0
+      """
+  )
+  others = alone.feeder.poles.size - 2
+  expect solve(both, 0, both.starting_phases()).phasors.volts[..others]
+    == expected.phasors.volts[..others]
 }
