@@ -68,6 +68,8 @@
   own.
 - A sweep gets 500 passes to settle. If the feeder as it stands fails that or the power check at any
   time of day, there's no report. A move that fails either is never suggested.
+- A *line* is a span from the source's pole and all that's beyond it. Each settles on its own, so no
+  move changes a voltage on another line, or is refused for someone there.
 - Every phase reaches the source's own pole, and a customer may be there.
 - A file's lines end in LF or CR LF. Any other line break within a line is a mistake, even in a
   comment.

@@ -6,10 +6,31 @@ import ./phasor { Complex, Polar }
 // A phasor for each of A, B and C.
 pub type PerPhase = [Complex; 3]
 
+// A line is a span from the source's pole, and everything beyond it. They're numbered from 1, and
+// the source's own pole has 0.
+pub data Lines { count: Size, of_pole: List<Size> }
+
+fn Lines.new(feeder: Feeder) -> Lines {
+  var count = 0, of_pole = List<Size>()
+  for pole in feeder.poles {
+    match pole.span?.from {
+      none => of_pole.push(0)
+      some(0) => {
+        count += 1
+        of_pole.push(count)
+      }
+      some(from) => of_pole.push(of_pole[from])
+    }
+  }
+
+  Lines { count, of_pole }
+}
+
 pub type Circuit {
   pub readonly feeder: Feeder,
   pub readonly source_volts: PerPhase,
   pub readonly demand: List<List<Complex>>,  // in volt-amperes, for each time and then each tap
+  pub readonly lines: Lines,
   per_kilowatt: ProofOnly<List<Complex>>,
 }
   // The source has the voltage that was entered, with B a third of a turn behind A, and C ahead.
@@ -47,10 +68,12 @@ pub fn Circuit.new(take feeder: Feeder) -> Circuit {
     List.filled_by(feeder.taps.size, tap => per_kilowatt[tap] * feeder.taps[tap].kilowatts[time])
   })
 
+  lines = Lines(feeder)
   Circuit {
     feeder,
     source_volts: [source[0], source[1], source[2]],
     demand,
+    lines,
     per_kilowatt: proof_only(per_kilowatt),
   }
 }

@@ -1337,6 +1337,11 @@ test "a customer on another line doesn't block a cure" {
     customer Solar west A 0.95 {each(-312, -313, -314)}
     """
   expect run_on(feeder) == 0
-  expect Stdout.out.starts_with("Plan\n  1. Move Dairy at pole east from A to B.\n\n")
+
+  // These two moves are equal, since either leaves Dairy a third of a turn behind Farm.
+  expect ["Dairy at pole east from A to B", "Farm at pole east from A to C"].any(
+    move => Stdout.out.starts_with("Plan\n  1. Move {move}.\n\n")
+  )
+  expect Stdout.out.contains(" 6941.9\n") and Stdout.out.contains(" 6992.5\n")
   expect Stdout.out.contains("\n  STILL OUTSIDE 6840 to 7560 V: Solar.\n")
 }

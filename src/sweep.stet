@@ -175,6 +175,35 @@ fn Phasors.sweep_out(edit self, feeder: Feeder) -> F64 {
   largest_squared.sqrt() / feeder.source_volts
 }
 
+// Takes back the last pass on each line that has settled, so that the next pass repeats it exactly.
+// Otherwise a line's voltages would depend on how many passes another line needs, and a move there
+// could tip their rounding and seem to do harm. `before` is brought up to date for the next pass.
+fn Phasors.hold_settled_lines(edit self, circuit: Circuit, edit before: [PerPhase]) {
+  proved require before.size == @volts.size
+  claim @volts.size == before.size and identical(@amps, old @amps)
+  claim every at in 0..before.size {
+    if identical((old @volts)[at], (old before)[at]) {
+      identical(@volts[at], (old @volts)[at]) and identical(before[at], (old @volts)[at])
+    }
+  }
+
+  // The far poles move most, so one look is usually enough for a line that hasn't settled.
+  var has_settled = List.filled(circuit.lines.count + 1, true)
+  for at, line in reverse circuit.lines.of_pole {
+    if not has_settled[line] { continue }
+    for phase in 0..3 {
+      step = (@volts[at][phase] - before[at][phase]).magnitude_squared().sqrt()
+      if not (step / circuit.feeder.source_volts <= settling_tolerance) {
+        has_settled[line] = false
+      }
+    }
+  }
+
+  for at, line in circuit.lines.of_pole {
+    if has_settled[line] { @volts[at] = before[at] } else { before[at] = @volts[at] }
+  }
+}
+
 // The loads are the ones that were entered, so the accounts balance only if the currents really
 // deliver them at the final voltages.
 fn Phasors.accounts(self, circuit: Circuit, time: Size) -> Accounts {
@@ -213,7 +242,7 @@ pub fn solve(circuit: Circuit, time: Size, phases: [Phase]) -> Flow {
     amps: List.filled(poles.size, [zero; 3]),
   }
 
-  var change = F64.infinity()
+  var change = F64.infinity(), before = copy phasors.volts
   spec var earlier_volts = phasors.volts
   for _ in 0..max_sweeps {
     invariant not (change <= settling_tolerance)
@@ -222,6 +251,7 @@ pub fn solve(circuit: Circuit, time: Size, phases: [Phase]) -> Flow {
     phasors.sweep_back(circuit, time, phases)
     change = phasors.sweep_out(circuit.feeder)
     if change <= settling_tolerance { break }
+    if circuit.lines.count > 1 { phasors.hold_settled_lines(circuit, edit before) }
   }
 
   accounts = phasors.accounts(circuit, time)
