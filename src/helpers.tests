@@ -118,3 +118,28 @@ pub fn is_surely_carried(circuit: Circuit) -> Bool {
     strain < feeder.source_volts * feeder.source_volts / 4.0
   })
 }
+
+// Here better balance is to be had for a little more excess, in several ways.
+pub const tempting_balance = """
+  source p0 240
+  limits 234 253
+  times noon evening
+  wire main 0.25 0.27 0.32 0.28
+  wire thin 0.64 0.3 0.64 0.3
+  wire big 0.12 0.08 0.12 0.08
+  span p0 p1 ABC main 0.06
+  span p1 p2 ABC main 0.03
+  span p2 p3 ABC main 0.03
+  span p1 p4 ABC thin 0.04
+  span p4 lane B thin 0.09
+  span p3 p6 AB main 0.03
+  span p6 p7 AB big 0.05
+  customer Farm lane B 0.9 -3 9
+  customer Hall p1 A 0.95 3 3
+  customer Shop p4 C 0.95 6.5 0.5
+  customer Dairy p2 B 0.85 7 6
+  customer Barn p4 B 0.95 7 2.5
+  customer House p7 A 1 2 2
+  customer Shed p2 B 0.9 2.1 1.1
+
+  """

@@ -1,5 +1,6 @@
 import ./helpers {
   Choice, DrawnFeeder, DrawnRoad, circuit_of, is_surely_carried, one_span, sample_text,
+  tempting_balance,
 }
 
 fn plan_for(limits: Str, customers: [Str]) -> Plan {
@@ -449,4 +450,12 @@ test "a move that only prepares a cure has to gain as much as any other" {
     """
   expect find_plan(circuit_of(text), 4, 50).moves.size == 2
   expect find_plan(circuit_of(with_trouble_elsewhere(text)), 4, 50).moves.is_empty()
+}
+
+test "allowing more moves costs less than the 0.35 V that a move has to gain" {
+  circuit = circuit_of(tempting_balance)
+  allowance = Allowance { may_move_spurs: true }
+  two = final_score(find_plan(circuit, 2, 50, allowance))
+  expect two.excess.is_near(2.72, 0.005)
+  expect final_score(find_plan(circuit, each(3..=7), 50, allowance)).excess < two.excess + 0.35
 }
