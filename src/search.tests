@@ -1,5 +1,5 @@
 import ./helpers {
-  Choice, DrawnFeeder, DrawnRoad, circuit_of, is_surely_carried, one_span, sample_text,
+  Choice, DrawnFeeder, DrawnRoad, Load, circuit_of, is_surely_carried, one_span, sample_text,
   tempting_balance,
 }
 
@@ -458,4 +458,50 @@ test "allowing more moves costs less than the 0.35 V that a move has to gain" {
   two = final_score(find_plan(circuit, 2, 50, allowance))
   expect two.excess.is_near(2.72, 0.005)
   expect final_score(find_plan(circuit, each(3..=7), 50, allowance)).excess < two.excess + 0.35
+}
+
+// NOTES.md's rule for up to 20 loads.
+fn check_more_moves_cost_little(text: Str, options: DrawnOptions) {
+  circuit = circuit_of(text)
+  var excesses = List<F64>()
+  for max_moves in 0..=5 {
+    plan = find_plan(circuit, max_moves, options.width(), options.allowance()) catch _unsolved {
+      expect not is_surely_carried(circuit)
+      return
+    }
+
+    excess = final_score(plan).excess
+    for fewer in excesses { expect excess - fewer < max(0.05 * excesses[0], 0.1) }
+    excesses.push(excess)
+  }
+}
+
+test "no plan is a move's worth of excess behind one with fewer moves allowed" (
+  drawn: DrawnRoad,
+  options: DrawnOptions,
+) {
+  check_more_moves_cost_little(drawn.text(), options)
+}
+
+// Few drawn feeders offer one trade after another, so these are variations on one that does.
+test "nor where one trade for balance follows another" (
+  changes: [Load; 14],
+  options: DrawnOptions,
+) {
+  var text = "", unused = copy changes[..]
+  for line in tempting_balance.lines() {
+    for at, word in line.words().list() {
+      if line.starts_with("customer") and at > 4 {
+        load = word.to_float() else panic("that's a load")
+        change = unused.pop() else panic("there are 14 loads")
+        text.add("{load + F64(change) * 0.02} ")
+      } else {
+        text.add("{word} ")
+      }
+    }
+
+    text.add("\n")
+  }
+
+  check_more_moves_cost_little(text, options)
 }
