@@ -53,6 +53,9 @@
 - What's left after dropping such moves may be chosen over a plan with less excess, if it's behind
   by less than a move has to gain, is ahead by that on imbalance, and leaves no more customers
   outside. All that is judged in the order that the plan has without `--road-order`.
+- Better balance and fewer visits may cost excess, but in all less than one move has to gain. That's
+  measured against the plan for every smaller `--moves`, with the other options the same. A move
+  that's otherwise spare is kept sooner than break this.
 - Rules 1 and 3 come before `--road-order`. If the whole list can't be in road order, each stretch
   of it that safely can is put in road order, the longest first and then the earliest, until none is
   left. A stretch stays as it is if the round trip would then be longer than without the option.

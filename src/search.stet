@@ -32,6 +32,10 @@ const smallest_gain = 0.1
 // phases.
 const max_left_out = 3
 
+// Cuts left over count in a draft's favour as far as this many more moves could use them. It's what
+// may follow the first move of a usual plan.
+const moves_provided_for = 3
+
 // Lower is better, and the excess over the voltage limits comes first. The number of customers
 // outside them only decides whether a visit is worth making.
 data Score { excess: F64, imbalance: F64, outside: Size }
@@ -137,7 +141,8 @@ fn leaving_out(moves: [Move], count: Size) -> List<List<Move>> {
 }
 
 // The best safe draft that leaves out some moves that aren't worth their visits, if there is one.
-fn Draft.shortened(self, circuit: Circuit, needed: Gain) -> Draft? {
+// Its excess has to be under the ceiling.
+fn Draft.shortened(self, circuit: Circuit, needed: Gain, ceiling: F64) -> Draft? {
   claim if result is some(draft) { draft.moves.size < @moves.size }
   claim if result is some(draft) {
     every move in draft.moves { @moves.has(move) }
@@ -151,7 +156,8 @@ fn Draft.shortened(self, circuit: Circuit, needed: Gain) -> Draft? {
 
       // One customer's cure isn't spare even if someone else would be inside without it.
       if not still_outside.has_all(Set.of(customers_outside(circuit.feeder, after))) { continue }
-      if @score.pays_for(1, score_of(circuit, after), needed) { continue }
+      score = score_of(circuit, after)
+      if score.excess >= ceiling or @score.pays_for(1, score, needed) { continue }
       if plan_if_safe(circuit, moves) is some(plan) { drafts.push(draft_of_plan(plan)) }
     }
 
@@ -163,12 +169,12 @@ fn Draft.shortened(self, circuit: Circuit, needed: Gain) -> Draft? {
 
 // The best draft of its length may owe its place to a sliver of excess, from a move that does
 // nothing else.
-fn Draft.without_spare_moves(self, circuit: Circuit, needed: Gain) -> Draft {
+fn Draft.without_spare_moves(self, circuit: Circuit, needed: Gain, ceiling: F64) -> Draft {
   claim result.moves.size <= @moves.size
   claim every move in result.moves { @moves.has(move) }
 
-  shorter = @shortened(circuit, needed) else return self
-  shorter.without_spare_moves(circuit, needed)
+  shorter = @shortened(circuit, needed, ceiling) else return self
+  shorter.without_spare_moves(circuit, needed, ceiling)
 }
 
 // A draft that has lost its spare moves may rank below the best so far. It's still better if it's
@@ -247,6 +253,7 @@ fn Draft.with_cures(
   allowance: Allowance,
   max_moves: Size,
   needed: Gain,
+  ceiling: F64,
 ) -> Draft {
   claim if @moves.size <= max_moves { result.moves.size <= max_moves }
   claim if allowance.permits(circuit.feeder, @moves) {
@@ -256,12 +263,12 @@ fn Draft.with_cures(
   if @moves.size >= max_moves or @score.outside == 0 { return self }
   cures = @extensions(circuit, allowance).filter(draft => draft.cures > @cures)
   cured = cures.min_by(draft => draft.rank()) else return self
-  lean = cured.without_spare_moves(circuit, needed)
+  lean = cured.without_spare_moves(circuit, needed, ceiling)
   proof fewer_moves_cut_no_more(circuit.feeder, lean.moves, cured.moves, circuit.feeder.taps.size)
-  lean.with_cures(circuit, allowance, max_moves, needed)
+  lean.with_cures(circuit, allowance, max_moves, needed, ceiling)
 }
 
-// How many more customers a draft may cut off, up to the most that its later moves could use.
+// How many more customers a draft may cut off, up to the most that its next moves could use.
 fn Draft.cuts_left(self, feeder: Feeder, allowance: Allowance, usable: Int) -> Int {
   most = allowance.max_cuts else return usable
   min(most - count_cuts(feeder, @moves), usable)
@@ -302,6 +309,8 @@ fn best_distinct(
   beam
 }
 
+// `max_moves` must only decide where the search stops. Then it passes through the plan for each
+// smaller number, and can measure its own against them.
 fn propose(
   circuit: Circuit,
   start: Score,
@@ -316,13 +325,16 @@ fn propose(
   feeder = circuit.feeder
   targets = allowance.targets(feeder)
   largest_cut = targets.map(target => feeder.taps_of(target).size).max() else return []
-  longest = min(max_moves, targets.size)
   var best = Draft { moves: [], score: start, cures: 0 }
   var beam: List<Draft> = [best]
-  for length in 0..longest {
+  var ceiling = F64.infinity()
+  for length in 0..min(max_moves, targets.size) {
     invariant best.moves.size <= length and every draft in beam { draft.moves.size == length }
     invariant allowance.permits(feeder, best.moves)
     invariant every draft in beam { allowance.permits(feeder, draft.moves) }
+
+    // `best` is the plan for `length` moves, and no later one may be a move's worth behind it.
+    ceiling = min(ceiling, best.score.excess + needed.excess)
 
     var ranked = beam.flat_map(draft => draft.extensions(circuit, allowance))
     ranked.sort_by(draft => draft.rank())
@@ -331,7 +343,7 @@ fn propose(
       invariant allowance.permits(feeder, best.moves)
 
       if not draft.is_worth_more_than(best, needed) { continue }
-      lean = draft.without_spare_moves(circuit, needed)
+      lean = draft.without_spare_moves(circuit, needed, ceiling)
       proof fewer_moves_cut_no_more(feeder, lean.moves, draft.moves, feeder.taps.size)
       if lean.improves_on(best, needed) { best = lean }
       if best.moves.size > length { break }
@@ -339,10 +351,10 @@ fn propose(
 
     // A plan that had room for a cure last time, and hasn't changed, still has none.
     if best.moves != earlier or earlier.size == length {
-      best = best.with_cures(circuit, allowance, length + 1, needed)
+      best = best.with_cures(circuit, allowance, length + 1, needed, ceiling)
     }
 
-    usable = (longest - length - 1) * largest_cut
+    usable = min(moves_provided_for, targets.size - length - 1) * largest_cut
     beam =
       best_distinct(circuit, ranked, width, draft => draft.cuts_left(feeder, allowance, usable))
   }

@@ -110,8 +110,11 @@ fn compare_with_every_plan(circuit: Circuit, allowance: Allowance) {
   if allowance.max_cuts is some(most) { expect count_moved(plan) <= most }
   found = draft_of_plan(plan)
   needed = gain_needed(circuit, score_of(circuit, plan.stages[0]))
+
+  // A move isn't spare if the plan would be a move's worth behind that for one move without it.
+  ceiling = final_score(find_plan(circuit, 1, 50, allowance)).excess + needed.excess
   others = all_drafts(Plan(circuit), 2, allowance)
-    .filter(other => other.shortened(circuit, needed) is none)
+    .filter(other => other.shortened(circuit, needed, ceiling) is none)
   for other in others {
     if other.moves.size > found.moves.size { expect not other.is_worth_more_than(found, needed) }
   }
@@ -311,12 +314,16 @@ fn is_worth_a_visit(start: Score, from: Score, to: Score) -> Bool {
     or from.imbalance - to.imbalance >= max(0.05 * start.imbalance, 0.1)
 }
 
-test "whichever moves are left out of a plan, it's unsafe or loses what's worth a visit" (
+test "whichever moves are left out of a plan, it's unsafe or costs too much" (
   houses: [DrawnHouse; 7],
 ) {
   circuit = houses_with_dim_farm(houses)
   plan = find_plan(circuit, 4, 50)
   start = score_of(circuit, plan.stages[0])
+
+  // A move is kept sooner than fall a move's worth of excess behind a plan with fewer allowed.
+  fewer = List.filled_by(4, max_moves => final_score(find_plan(circuit, max_moves, 50)).excess)
+  ceiling = (fewer.min() else panic("there are four")) + max(0.05 * start.excess, 0.1)
 
   // Each bit of `kept` stands for a move.
   for kept in 0..(1 << plan.moves.size) - 1 {
@@ -326,7 +333,7 @@ test "whichever moves are left out of a plan, it's unsafe or loses what's worth 
     }
 
     without = score_if_safe(circuit, moves) else continue
-    expect is_worth_a_visit(start, without, final_score(plan))
+    expect is_worth_a_visit(start, without, final_score(plan)) or without.excess >= ceiling
   }
 }
 
@@ -352,7 +359,11 @@ test "a move that gains little is kept if the next one isn't safe without it" {
   circuit = circuit_of(one_span("216 253", "dawn dusk", customers) + lane)
   moves = [Move { target: :service(2), to: :c }, Move { target: :service(1), to: :b }]
   draft = draft_of_plan(plan_if_safe(circuit, moves) else panic("that order is safe"))
-  expect draft.without_spare_moves(circuit, Gain { excess: 5.0, imbalance: 99.0 }).moves == moves
+  expect draft.without_spare_moves(
+    circuit,
+    Gain { excess: 5.0, imbalance: 99.0 },
+    F64.infinity(),
+  ).moves == moves
 }
 
 test "a swap or a ring that gains nothing is dropped, though no part of it could be" {
@@ -360,7 +371,11 @@ test "a swap or a ring that gains nothing is dropped, though no part of it could
   phases: List<Phase> = each([:b, :a], [:b, :c, :a])
   moves = List.filled_by(phases.size, tap => Move { target: :service(tap), to: phases[tap] })
   draft = draft_of_plan(plan_if_safe(circuit, moves) else panic("the limits are wide"))
-  expect draft.without_spare_moves(circuit, Gain { excess: 0.1, imbalance: 0.1 }).moves.is_empty()
+  expect draft.without_spare_moves(
+    circuit,
+    Gain { excess: 0.1, imbalance: 0.1 },
+    F64.infinity(),
+  ).moves.is_empty()
 }
 
 // Nothing can cure these houses, and beside their excess any other gain looks small.
@@ -504,4 +519,12 @@ test "nor where one trade for balance follows another" (
   }
 
   check_more_moves_cost_little(text, options)
+}
+
+test "a move that's otherwise spare is kept if the plan would fall too far behind without it" {
+  circuit = circuit_of(tempting_balance)
+  plan = find_plan(circuit, 3, 50, Allowance { may_move_spurs: true })
+  needed = gain_needed(circuit, score_of(circuit, plan.stages[0]))
+  lean = draft_of_plan(plan).without_spare_moves(circuit, needed, F64.infinity())
+  expect plan.moves.size == 3 and lean.moves.size == 2 and lean.score.excess.is_near(3.21, 0.005)
 }
