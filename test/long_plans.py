@@ -1,8 +1,14 @@
 #!/usr/bin/env python3
-"""Checks that long plans take seconds."""
+"""Checks that long plans take seconds, and that their later moves cost about as much as the first."""
 import os
+import random
 import re
+import resource
 import subprocess
+import sys
+
+sys.dont_write_bytecode = True
+from feeders import invent
 
 
 def plan(text, moves, *options):
@@ -13,6 +19,22 @@ def plan(text, moves, *options):
     report = subprocess.run(command, check=True, capture_output=True, text=True, timeout=40).stdout
     return [float(amps) for amps in re.findall(r"^  (?:now|move \d+) +(\S+)", report, flags=re.MULTILINE)]
 
+
+def seconds_a_move(text, moves, *options):
+    """Counts the processor's time, which doesn't depend on what else the machine is doing."""
+    before = sum(resource.getrusage(resource.RUSAGE_CHILDREN)[:2])
+    made = len(plan(text, moves, *options)) - 1
+    assert made >= moves / 2, f"only {made} moves were proposed, so little was checked"
+    return (sum(resource.getrusage(resource.RUSAGE_CHILDREN)[:2]) - before) / moves
+
+
+for seed, options in enumerate([[], ["--road-order"], ["--spurs"]] * 2):
+    feeder = invent(random.Random(seed), poles=60, customers=200, times=3)
+    for customer in feeder.customers:
+        customer.phases = feeder.reaching(customer.pole)[0]
+        customer.kilowatts = [load / 2 for load in customer.kilowatts]
+    short, long = (seconds_a_move(feeder.text(), moves, *options) for moves in (10, 60))
+    assert long < 4 * short, f"seed {seed}: a move took {long / short:.0f} times as long in a plan of 60 as of 10"
 
 line = "source p0 240\nlimits 216 253\ntimes a b c d\nwire w 0.25 0.27 0.32 0.28\n"
 for pole in range(1, 201):
