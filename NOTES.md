@@ -47,9 +47,12 @@
 - A *cure* is a move that brings any customer inside the limits at every time. It's always worth the
   visit, so if the longer plan leaves fewer customers outside, its extra cures aren't counted among
   the extra moves. A move that only prepares a cure is counted. Plans are still ranked by excess, so
-  the last move allowed may go to something that takes off more than a cure would.
+  the last move allowed may go to something that takes off more than a cure would. Adding a cure may
+  make an earlier move spare, which is then dropped.
 - No one, two or three of a plan's moves can be left out, with the rest safe in the same order, for
-  less than one move has to gain, unless that would leave another customer outside the limits.
+  less than one move has to gain, unless that would leave another customer outside the limits. In a
+  plan of over eight moves that's only tried where a quick forecast says that it might be so, and a
+  move that makes room for another goes only with that one.
 - What's left after dropping such moves may be chosen over a plan with less excess, if it's behind
   by less than a move has to gain, is ahead by that on imbalance, and leaves no more customers
   outside. All that is judged in the order that the plan has without `--road-order`.

@@ -261,3 +261,23 @@ pub fn plan_if_safe(circuit: Circuit, moves: [Move]) -> Plan? {
 
   plan
 }
+
+// The position of the first of these moves that would be refused, if they followed this stage.
+// That's a quick way to rule out a plan that begins like another.
+pub fn first_refused(circuit: Circuit, take stage: Estimate, moves: [Move]) -> Size? {
+  var before = stage
+  for at, move in moves {
+    before = try_move(circuit, before, move) catch _refusal { return at }
+  }
+
+  none
+}
+
+pub fn phases_after(circuit: Circuit, moves: [Move]) -> List<Phase> {
+  var phases = circuit.starting_phases()
+  for move in moves {
+    for tap in circuit.feeder.taps_of(move.target) { phases[tap] = move.to }
+  }
+
+  phases
+}

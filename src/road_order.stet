@@ -3,7 +3,7 @@
 // Sorting just a part of the list can lengthen the drive, so that's checked too.
 import ./cuts { fewer_moves_cut_no_more }
 import ./feeder { Feeder, cuts_off }
-import ./plan { Move, Plan, plan_if_safe }
+import ./plan { Move, Plan, first_refused, plan_if_safe }
 import ./search { Allowance, moves_nobody_twice }
 
 spec fn is_reordering(one: Plan, other: Plan) -> Bool {
@@ -54,6 +54,7 @@ fn with_a_stretch_sorted(plan: Plan, longest_drive: F64) -> Plan? {
       if stretch == moves[start..end] { continue }
       reordered = moves[..start] + stretch + moves[end..]
       if round_trip(feeder, reordered) <= longest_drive
+          and first_refused(plan.circuit, plan.stages[start], stretch) is none
           and plan_if_safe(plan.circuit, reordered) is some(sorted) {
         return sorted
       }

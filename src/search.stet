@@ -5,7 +5,8 @@ import ./circuit { Circuit }
 import ./cuts { a_move_adds_its_own, count_cuts, fewer_moves_cut_no_more, number_cut_off }
 import ./estimate { Estimate, customers_outside }
 import ./feeder { Feeder, Phase, Target }
-import ./plan { Move, Plan, plan_if_safe, try_move }
+import ./forecast { Forecast, Tolerance }
+import ./plan { Move, Plan, phases_after, plan_if_safe, try_move }
 
 pub type Width = Int where it >= 1
 
@@ -31,6 +32,10 @@ const smallest_gain = 0.1
 // Moves can be spare together though none is alone, as in a swap, or a ring through all three
 // phases.
 const max_left_out = 3
+
+// Up to this many moves, every way of leaving some out is estimated. A longer plan has too many
+// ways, and its moves are usually small enough for a forecast to rule most of them out.
+const max_short_plan = 8
 
 // Cuts left over count in a draft's favour as far as this many more moves could use them. It's what
 // may follow the first move of a usual plan.
@@ -74,15 +79,6 @@ fn draft_of_plan(plan: Plan) -> Draft {
 
 fn Draft.rank(self) -> (F64, F64) { (@score.excess, @score.imbalance) }
 
-fn phases_after(circuit: Circuit, moves: [Move]) -> List<Phase> {
-  var phases = circuit.starting_phases()
-  for move in moves {
-    for tap in circuit.feeder.taps_of(move.target) { phases[tap] = move.to }
-  }
-
-  phases
-}
-
 fn Draft.estimate(self, circuit: Circuit) -> Estimate {
   Estimate(circuit, phases_after(circuit, @moves)) catch _ {
     panic("a draft has been solved before")
@@ -123,21 +119,33 @@ fn Draft.is_worth_more_than(self, shorter: Draft, needed: Gain) -> Bool {
     and @score.pays_for(@moves.size - shorter.moves.size - extra_cures, shorter.score, needed)
 }
 
-// Every way to leave out `count` of the moves, with the rest in the same order.
-fn leaving_out(moves: [Move], count: Size) -> List<List<Move>> {
-  proved require moves_nobody_twice(moves)
-  claim every way in result { way.size + count == moves.size and moves_nobody_twice(way) }
-  claim every way in result {
-    every move in way { moves.has(move) }
+// Every way to choose `count` of the positions from `first` up to `end`.
+fn choices(count: Size, first: Size, end: Size) -> List<List<Size>> {
+  claim every choice in result {
+    choice.size == count and every at in choice { at < end }
   }
 
-  if count == 0 { return [copy moves] }
-  var ways = List<List<Move>>()
-  for at in 0..moves.size {
-    for rest in leaving_out(moves[at + 1..], count - 1) { ways.push(moves[..at] + rest) }
+  if count == 0 { return [[]] }
+  var ways = List<List<Size>>()
+  for at in first..end {
+    for rest in choices(count - 1, at + 1, end) { ways.push([at] + rest) }
   }
 
   ways
+}
+
+// The moves that aren't at these positions, in the same order.
+fn leaving_out(moves: [Move], left_out: [Size]) -> List<Move> {
+  proved require moves_nobody_twice(moves)
+  claim moves_nobody_twice(result) and every move in result { moves.has(move) }
+  claim if left_out.size > 0 and left_out[0] < moves.size { result.size < moves.size }
+
+  var rest = List<Move>()
+  for at, move in moves {
+    if not left_out.has(at) { rest.push(move) }
+  }
+
+  rest
 }
 
 // The best safe draft that leaves out some moves that aren't worth their visits, if there is one.
@@ -148,23 +156,46 @@ fn Draft.shortened(self, circuit: Circuit, needed: Gain, ceiling: F64) -> Draft?
     every move in draft.moves { @moves.has(move) }
   }
 
-  still_outside = Set.of(customers_outside(circuit.feeder, @estimate(circuit)))
+  whole = @estimate(circuit)
+  still_outside = Set.of(customers_outside(circuit.feeder, whole))
+  forecast = @forecast(circuit, whole, needed, ceiling)
   for count in 1..=max_left_out {
-    var drafts = List<Draft>()
-    for moves in leaving_out(@moves, count) {
-      after = Estimate(circuit, phases_after(circuit, moves)) catch _unsolved { continue }
+    drafts: List<Draft?> = parallel.map(choices(count, 0, @moves.size), left_out => {
+      if forecast is some(guess) and not guess.might_do_without(left_out) { return none }
+      moves = leaving_out(@moves, left_out)
+      after = Estimate(circuit, phases_after(circuit, moves)) catch _unsolved { return none }
 
       // One customer's cure isn't spare even if someone else would be inside without it.
-      if not still_outside.has_all(Set.of(customers_outside(circuit.feeder, after))) { continue }
+      if not still_outside.has_all(Set.of(customers_outside(circuit.feeder, after))) { return none }
       score = score_of(circuit, after)
-      if score.excess >= ceiling or @score.pays_for(1, score, needed) { continue }
-      if plan_if_safe(circuit, moves) is some(plan) { drafts.push(draft_of_plan(plan)) }
-    }
+      if score.excess >= ceiling or @score.pays_for(1, score, needed) { return none }
 
-    if drafts.min_by(draft => draft.rank()) is some(best) { return best }
+      draft_of_plan(try plan_if_safe(circuit, moves))
+    })
+
+    if drafts.filter_map(draft => draft).min_by(draft => draft.rank()) is some(best) { return best }
   }
 
   none
+}
+
+// With none, every way of leaving moves out has to be estimated.
+fn Draft.forecast(
+  self,
+  circuit: Circuit,
+  whole: Estimate,
+  needed: Gain,
+  ceiling: F64,
+) -> Forecast? {
+  proved require identical(whole.circuit, circuit)
+
+  if @moves.size <= max_short_plan { return none }
+  tolerance = Tolerance {
+    excess: min(@score.excess + needed.excess, ceiling),
+    imbalance: @score.imbalance + needed.imbalance,
+  }
+
+  Forecast(circuit, @moves, whole, tolerance) catch _unsolved { return none }
 }
 
 // The best draft of its length may owe its place to a sliver of excess, from a move that does

@@ -124,10 +124,11 @@ fn compare_with_every_plan(circuit: Circuit, allowance: Allowance) {
   rivals = others.filter(other => other.moves.size < 2 or other.is_worth_more_than(short, needed))
   rival = best_of(rivals.filter(other => other.moves.size <= found.moves.size))
 
-  // That plan is passed over only for a sliver of excess, and a real gain in balance.
+  // That plan is passed over only for a sliver of excess, and a real gain in balance or a cure.
   expect found.rank() <= rival.rank()
     or (found.score.excess - rival.score.excess < needed.excess
-      and rival.score.imbalance - found.score.imbalance >= needed.imbalance)
+      and (rival.score.imbalance - found.score.imbalance >= needed.imbalance
+        or found.score.outside < rival.score.outside))
 }
 
 test "on a small feeder, no safe plan is worth more than the one that's found" (
@@ -343,12 +344,16 @@ test "a move that's worth a visit is kept when a longer plan turns out to be all
   expect find_plan(circuit, 4, 50).moves == [Move { target: :service(1), to: :b }]
 }
 
+fn ways_to_leave_out(moves: [Move], count: Size) -> List<List<Move>> {
+  choices(count, 0, moves.size).map(left_out => leaving_out(moves, left_out))
+}
+
 test "moves are left out in every way, and the rest keep their order" {
   [x, y, z] =
     List.filled_by(3, tap => Move { target: :service(tap), to: :b }) else panic("there are three")
-  expect leaving_out([x, y, z], 1) == [[y, z], [x, z], [x, y]]
-  expect leaving_out([x, y, z], 2) == [[z], [y], [x]]
-  expect leaving_out([x, y, z], 3) == [[]] and leaving_out([x], 2).is_empty()
+  expect ways_to_leave_out([x, y, z], 1) == [[y, z], [x, z], [x, y]]
+  expect ways_to_leave_out([x, y, z], 2) == [[z], [y], [x]]
+  expect ways_to_leave_out([x, y, z], 3) == [[]] and ways_to_leave_out([x], 2).is_empty()
 }
 
 test "a move that gains little is kept if the next one isn't safe without it" {
@@ -449,6 +454,30 @@ test "a cure is suggested however little it gains, and is never dropped as spare
   expect names_outside(plan).all(name => name.starts_with("dim"))
 }
 
+test "a cure takes the place of a move that it makes spare" {
+  // The hall's move takes off 1.22 V, where 1.07 V is needed, but only 0.78 V once the lane has
+  // moved. The lane's takes off less, and brings the roof inside.
+  circuit = circuit_of("""
+    source tx 230
+    limits 228 232
+    times day night
+    wire w 0.3 0.25 0.4 0.3
+    span tx fork ABC w 0.08
+    span fork track A w 0.08
+    span fork lane B w 0.08
+    span fork hill AC w 0.08
+    customer shed track A 0.9 1 0
+    customer hall fork B 0.9 1 3
+    customer house lane B 0.9 2 0
+    customer farm track A 0.9 8 0
+    customer roof hill C 0.9 -2 0
+    customer barn track A 0.9 3 4
+    """)
+  (max_moves, target) = each((1, Target.service(1)), (2, Target.spur(3)))
+  expect find_plan(circuit, max_moves, 50, Allowance { may_move_spurs: true }).moves
+    == [Move { target, to: :c }]
+}
+
 test "a move that only prepares a cure has to gain as much as any other" {
   // The farm needs both lamps gone. That's worth two visits if it leaves everyone inside.
   text = """
@@ -527,4 +556,17 @@ test "a move that's otherwise spare is kept if the plan would fall too far behin
   needed = gain_needed(circuit, score_of(circuit, plan.stages[0]))
   lean = draft_of_plan(plan).without_spare_moves(circuit, needed, F64.infinity())
   expect plan.moves.size == 3 and lean.moves.size == 2 and lean.score.excess.is_near(3.21, 0.005)
+}
+
+test "a ring that gains nothing is dropped from a long plan too" {
+  // Eight moves spread out twelve equal houses, and three more take one from each phase to the
+  // next.
+  houses = List.filled_by(12, at => "house{at} end A 1 0.3")
+  ring = ["x end A 1 0.2", "y end B 1 0.2", "z end C 1 0.2"]
+  circuit = circuit_of(one_span("180 260", "noon", houses.map(line => line[..]) + ring))
+  useful = List.filled_by(8, tap => Move { target: :service(tap), to: Phase.all[1 + tap % 2] })
+  spare = List.filled_by(3, at => Move { target: :service(12 + at), to: Phase.all[(at + 1) % 3] })
+  draft = draft_of_plan(plan_if_safe(circuit, useful + spare) else panic("the limits are wide"))
+  needed = Gain { excess: 0.1, imbalance: 0.1 }
+  expect draft.without_spare_moves(circuit, needed, F64.infinity()).moves == useful
 }

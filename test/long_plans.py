@@ -41,3 +41,6 @@ for pole in range(1, 201):
     line += f"span p{pole - 1} p{pole} ABC w 0.001\ncustomer c{pole} p{pole} A 0.95 0.1 0.4 0.2 0.3\n"
 imbalances = plan(line, 80)
 assert len(imbalances) == 81 and imbalances[-1] <= 36.3, imbalances
+
+# With limits this tight, most stretches of the list can't safely be in road order.
+assert len(plan(line.replace("216 253", "236 245"), 80, "--road-order")) == 81
