@@ -43,19 +43,23 @@
 - A longer plan is chosen only if it brings the last customer inside the limits, or each extra move
   takes 5% off the starting excess or the starting imbalance. With more than 20 loads the share is
   one over their number, counting a three-phase customer as three. It's never under 0.1 V or 0.1 A.
-  That's measured against the best shorter plan, and averaged over the extra moves.
+  That's measured against the plan chosen so far, and averaged over the extra moves. It's measured
+  before spare moves are dropped, and not again, so what's left may gain less than that over the best
+  shorter plan.
 - A *cure* is a move that brings any customer inside the limits at every time. It's always worth the
   visit, so if the longer plan leaves fewer customers outside, its extra cures aren't counted among
   the extra moves. A move that only prepares a cure is counted. Plans are still ranked by excess, so
   the last move allowed may go to something that takes off more than a cure would. Adding a cure may
   make an earlier move spare, which is then dropped.
 - No one, two or three of a plan's moves can be left out, with the rest safe in the same order, for
-  less than one move has to gain, unless that would leave another customer outside the limits. In a
-  plan of over eight moves that's only tried where a quick forecast says that it might be so, and a
-  move that makes room for another goes only with that one.
-- What's left after dropping such moves may be chosen over a plan with less excess, if it's behind
-  by less than a move has to gain, is ahead by that on imbalance, and leaves no more customers
-  outside. All that is judged in the order that the plan has without `--road-order`.
+  less than one move has to gain, unless that would leave another customer outside the limits or
+  cost too much excess in all, as below. In a plan of over eight moves that's only tried where a
+  quick forecast says that it might be so, and a move that makes room for another goes only with
+  that one.
+- What's left after dropping such moves is chosen if it ranks ahead of the plan chosen so far, by
+  however little. It's also chosen if it's behind on excess by less than a move has to gain, is ahead
+  by that on imbalance, and leaves no more customers outside. All that is judged in the order that
+  the plan has without `--road-order`.
 - Better balance and fewer visits may cost excess, but in all less than one move has to gain. That's
   measured against the plan for every smaller `--moves`, with the other options the same. A move
   that's otherwise spare is kept sooner than break this.

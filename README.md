@@ -52,7 +52,22 @@ the same pole keep their order. The numbers, headings and figures all follow the
 room for another that's nearer the source. If road order would push someone outside the limits or
 further outside, or a stage of it can't be estimated, only the stretches of the list that can safely
 be in road order are. Such a list still sends you back, and may even be the one that you get without
-the option.
+the option. This line then follows it:
+
+```
+  NOT IN ROAD ORDER, for safety. Make the moves in the order listed.
+```
+
+Your round trip from the source, along the spans, is never longer with the option than without it.
+It may not be the shortest.
+
+## Before you follow a plan
+
+- **No current is checked against a fuse or a rating,** and a plan may load one phase of the source
+  more heavily. Compare the amps in the report with your own ratings.
+- **A neighbour can go outside the limits while a service or a spur hangs disconnected.** Only the
+  feeder after each finished move is checked.
+- **If someone is still outside, a larger `--width` may find a cure.**
 
 ## Describing a feeder
 
@@ -88,14 +103,20 @@ customers it tries every safe plan of one or two moves. Beyond that it may miss 
 move has to be worth the visit, and NOTES.md says what that takes. Moves that the best plan can
 safely do without, at a smaller loss than that, are dropped from it.
 
-With `--cuts`, only moves that fit are tried. A plan is then kept unless 50 better ones have as many
-cuts left, so that large spurs don't crowd out several small moves that do more together.
+A move that brings any customer inside the limits at every time is always worth the visit, and no
+plan ends while your options allow one more such move. Better balance and fewer visits may cost a
+little excess. In all that's less than one move has to gain, beside any plan that you'd get with a
+smaller `--moves`.
 
-On four cores, 40 customers on 40 poles took 0.1 s, 200 took 2.4 s and 500 took 17 s, with 4, 6 and
+With `--cuts`, only moves that fit are tried. A plan is then kept unless 50 better ones have as many
+cuts left for their next three moves, so that large spurs don't crowd out several small moves that
+do more together.
+
+On four cores, 40 customers on 40 poles took 0.1 s, 200 took 2.8 s and 500 took 23 s, with 4, 6 and
 8 times of day. The time grows in step with `--width`. Using `--cuts` with `--spurs` keeps more
-plans, and took up to five times as long as `--spurs` alone on about 500 customers.
-`--road-order` adds next to nothing for a short plan, and added 12 to 17 s for plans of 29 and 37
-moves.
+plans, and took up to seven times as long as `--spurs` alone on 500 customers. With `--width 1`, a
+plan of 80 moves for 200 customers took 2 s. `--road-order` adds next to nothing for a short plan,
+and added up to 5 s for those long ones.
 
 ## What the model simplifies
 
@@ -153,8 +174,11 @@ These are proved outright:
   customers than you allowed, and moves a spur only if you allowed that.
 - **`--road-order` changes only the order.** The plan has the same moves, and every customer ends up
   on the same phase. All that's said above of plans and their stages holds in the new order too.
-- **The safety check never refuses a good move.** It refuses only one that's impossible, cuts off
-  someone who is kept, changes nothing, can't be estimated or harms someone.
+- **`--road-order` never lengthens the round trip,** as the program measures it. That it measures it
+  rightly is only tested.
+- **The safety check refuses only what it should, going by the estimates:** a move that's
+  impossible, cuts off someone who is kept, changes nothing, can't be estimated or harms someone's
+  estimated voltage.
 - **The verdict is "Every customer ends up within…" exactly when that's true.** Otherwise the program
   finds every customer who is still outside, and no other.
 
@@ -165,19 +189,27 @@ These are only tested:
 - **That a sweep does settle** when the line can carry the load, and how close it then is to the
   exact answer. A sweep that always gave up would satisfy the proofs. It can give up on a balanced
   line whose neutral has dozens of times a phase's impedance.
+- **That a move changes no voltage on another line from the source,** not even by a rounding error,
+  so that nobody there can block it.
 - **Complex products, conjugates and squared magnitudes,** which the sweep shares with its claims.
   Stet's own sine, cosine and rounding are trusted.
 - **How good a plan is:** the excess, the imbalance, which safe moves the search tries and keeps,
   and what a move has to gain. A search that never suggested a move would satisfy the proofs. It's
   compared with trying every plan on small feeders, and with leaving moves out of its own plans.
+- **That no plan ends while one more move would bring a customer inside,** and that allowing more
+  moves costs less excess than one has to gain.
+- **The forecast that picks which moves of a long plan might be spare.** If it's wrong, a plan keeps
+  a move that it could do without.
 - **That the list is in road order wherever that's safe,** and that moves at one pole keep their
-  order. Never reordering anything would satisfy the proofs. Nothing checks the length of the drive,
-  and a list that's only partly in road order can be longer to drive than without `--road-order`.
+  order. Never reordering anything would satisfy the proofs. The warning that it isn't in road order
+  is only tested too.
 - **Printing the report, and the exit codes.** That includes the moves, the figures, the verdict, and
   the names of those who are still outside or whom a spur's move cuts off.
 
 The sweep is compared with answers worked by hand. test/reference.py follows the printed plans for
 120 invented feeders, half of them with `--spurs`, and checks their safety, who is cut off, the
 verdict and every figure in the tables with a nodal solver. It tries 60 more with
-`--road-order`, where the list has to be in road order exactly when that solver finds it safe.
+`--road-order`, where the list has to be in road order exactly when that solver finds it safe, to
+say so when it isn't, and to be no longer to drive. test/long_plans.py times plans of up to 80
+moves.
 Nothing has been compared with measurements from a real line.
