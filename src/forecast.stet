@@ -1,6 +1,5 @@
 // Guesses what leaving several moves out of a plan would cost, by adding up the effects of leaving
 // out each alone. That's far quicker than an estimate, so it can say which ways are worth one.
-import arrays
 import parallel
 import ./circuit { Circuit }
 import ./estimate { Estimate, customers_outside }
@@ -40,7 +39,8 @@ pub type Forecast {
 // For each reading, what it would be on each phase, since a tap may go back to another.
 fn volts_on_each_phase(circuit: Circuit, stage: Estimate) -> List<[F64; 3]> {
   stage.flows.flat_map(flow => circuit.feeder.taps.map(tap => {
-    arrays.map(flow.phasors.volts[tap.pole], volts => volts.magnitude_squared().sqrt())
+    [a, b, c] = flow.phasors.volts[tap.pole]
+    [a.magnitude_squared().sqrt(), b.magnitude_squared().sqrt(), c.magnitude_squared().sqrt()]
   }))
 }
 
