@@ -109,8 +109,9 @@ little excess. In all that's less than one move has to gain, beside any plan tha
 smaller `--moves`.
 
 With `--cuts`, only moves that fit are tried. A plan is then kept unless 50 better ones have as many
-cuts left for their next three moves, so that large spurs don't crowd out several small moves that
-do more together.
+cuts left, so that large spurs don't crowd out several small moves that do more together. That
+provides for the moves up to the fourth, and after that for one at a time. For the sake of longer
+plans, the best one with each larger number of cuts left is kept too, up to three moves' worth.
 
 On four cores, 40 customers on 40 poles took 0.1 s, 200 took 2.8 s and 500 took 23 s, with 4, 6 and
 8 times of day. The time grows in step with `--width`. Using `--cuts` with `--spurs` keeps more
@@ -211,5 +212,5 @@ The sweep is compared with answers worked by hand. test/reference.py follows the
 verdict and every figure in the tables with a nodal solver. It tries 60 more with
 `--road-order`, where the list has to be in road order exactly when that solver finds it safe, to
 say so when it isn't, and to be no longer to drive. test/long_plans.py times plans of up to 80
-moves.
+moves, and test/spare_cuts.py times `--cuts`.
 Nothing has been compared with measurements from a real line.

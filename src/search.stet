@@ -37,9 +37,8 @@ const max_left_out = 3
 // ways, and its moves are usually small enough for a forecast to rule most of them out.
 const max_short_plan = 8
 
-// Cuts left over count in a draft's favour as far as this many more moves could use them. It's what
-// may follow the first move of a usual plan.
-const moves_provided_for = 3
+// The most moves that a plan has, unless the electrician says otherwise.
+pub const usual_moves = 4
 
 // Lower is better, and the excess over the voltage limits comes first. The number of customers
 // outside them only decides whether a visit is worth making.
@@ -306,7 +305,8 @@ fn Draft.cuts_left(self, feeder: Feeder, allowance: Allowance, usable: Int) -> I
 }
 
 // A draft is kept unless `width` better ones have as many cuts left. Otherwise large spurs would
-// fill the beam with drafts that can't afford another move.
+// fill the beam with drafts that can't afford another move. Any cuts beyond `usable_soon` only
+// serve an unusually long plan, so it's enough to keep the best draft that has them.
 //
 // The same moves in another order score the same. The sort is stable, so the order that's kept is
 // the one that was best before its last move.
@@ -314,6 +314,7 @@ fn best_distinct(
   circuit: Circuit,
   ranked: [Draft],
   width: Width,
+  usable_soon: Int,
   cuts_left: fn(Draft) -> Int,
 ) -> List<Draft> {
   claim every kept in result {
@@ -326,10 +327,11 @@ fn best_distinct(
     left = cuts_left(draft)
     var rivals = 0
     for other_left, count in counts_by_cuts_left {
-      if other_left >= left { rivals += count }
+      if other_left >= min(left, usable_soon) { rivals += count }
     }
 
-    if rivals >= width { continue }
+    has_most_left = counts_by_cuts_left.all((other_left, _) => other_left < left)
+    if rivals >= width and not has_most_left { continue }
     phases = phases_after(circuit, draft.moves)
     if seen.has(phases) { continue }
     seen.add(phases)
@@ -385,9 +387,13 @@ fn propose(
       best = best.with_cures(circuit, allowance, length + 1, needed, ceiling)
     }
 
-    usable = min(moves_provided_for, targets.size - length - 1) * largest_cut
-    beam =
-      best_distinct(circuit, ranked, width, draft => draft.cuts_left(feeder, allowance, usable))
+    // Cuts left count as far as could follow a usual plan's first move. They count in full only for
+    // the rest of a usual plan, or else for one more move.
+    usable = min(usual_moves - 1, targets.size - length - 1) * largest_cut
+    usable_soon = max(usual_moves - length - 1, 1) * largest_cut
+    beam = best_distinct(circuit, ranked, width, usable_soon, draft => {
+      draft.cuts_left(feeder, allowance, usable)
+    })
   }
 
   best.moves
