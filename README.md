@@ -68,6 +68,8 @@ It may not be the shortest.
 - **A neighbour can go outside the limits while a service or a spur hangs disconnected.** Only the
   feeder after each finished move is checked.
 - **If someone is still outside, a larger `--width` may find a cure.**
+- **A plan can pass over small moves that would bring someone inside the limits only together.**
+  They have to gain as much as any other moves, unless they bring the last customer inside.
 
 ## Describing a feeder
 
