@@ -16,13 +16,18 @@ pub fn one_span(limits: Str, times: Str, customers: [Str]) -> Text {
   text
 }
 
-// Pole 3 is the spur `ridge`, and poles 4 to 6 are the spur `creek`.
-pub const road = """
+// All that a feeder needs above its spans and customers.
+pub const road_heading = """
   source tx 240
   limits 216 253
   times milking evening
   wire main 0.25 0.27 0.32 0.28
   wire spur 0.64 0.30 0.64 0.30
+
+  """
+
+// Pole 3 is the spur `ridge`, and poles 4 to 6 are the spur `creek`.
+pub const road = road_heading + """
   span tx p1 ABC main 0.3
   span p1 p2 ABC main 0.3
   span p2 ridge A spur 0.1
