@@ -32,8 +32,7 @@ fn golden_text(name: Str) -> Text {
 }
 
 // A test writes out its report's summary, which ends with the verdict. The rest is in the feeder's
-// folder in golden/, where now.txt has the tables for "Now", and the plan's file has all after
-// them.
+// folder in golden/. There now.txt has the tables for "Now", and the plan's file has what follows.
 fn whole_report(summary: Str, feeder: Str, plan: Str) -> Text {
   "{summary}\n\n{golden_text("{feeder}/now.txt")}\n{golden_text("{feeder}/{plan}.txt")}"
 }
@@ -81,6 +80,20 @@ test "a mistake in the file is reported with its line" {
   expect printed_only_error("line 8: tx is already fed")
 }
 
+test "a customer on a phase that doesn't reach their pole is a mistake" {
+  feeder = """
+    source tx 240
+    limits 216 253
+    times milking
+    wire main 0.25 0.27 0.32 0.28
+    span tx p1 ABC main 0.3
+    span p1 lane AC main 0.1
+    customer Farm lane B 0.9 5
+    """
+  expect run_on(feeder) == 2
+  expect printed_only_error("line 7: phase B doesn't reach lane")
+}
+
 test "a pole's name on a keep line is a mistake" {
   expect run_on(road + "keep Dairy ford\n", ["--spurs"]) == 2
   expect printed_only_error("line 18: there's no customer named ford")
@@ -96,6 +109,19 @@ test "a bad --cuts is refused like a bad --moves" {
 
 test "a sweep that doesn't settle prints no figures" {
   expect run_on(one_span("216 253", "dawn milking", ["farm end A 1 1 20"])) == 1
+  expect printed_only_error("no results: at milking, the sweep didn't settle")
+}
+
+test "a load that's entered in watts prints no figures, and its time is named" {
+  feeder = """
+    source tx 240
+    limits 216 253
+    times night milking
+    wire main 0.25 0.27 0.32 0.28
+    span tx p1 ABC main 0.6
+    customer Farm p1 A 0.9 1 6500
+    """
+  expect run_on(feeder) == 1
   expect printed_only_error("no results: at milking, the sweep didn't settle")
 }
 
@@ -135,6 +161,35 @@ test "a wrong conversion on the way out prints no figures" {
 
 // ---- Which moves are worth making ----
 
+test "exports that lift the voltage too high are spread over the phases" {
+  feeder = """
+    source tx 240
+    limits 216 253
+    times noon evening
+    wire main 0.25 0.27 0.32 0.28
+    span tx p1 ABC main 0.3
+    span p1 p2 ABC main 0.3
+    customer Roof p2 A 1 -7 1
+    customer Shed p1 A 1 -9 0.5
+    customer Farm p2 B 0.9 4 3
+    customer House p1 C 0.97 1 3
+    """
+  expect run_on(feeder) == 0
+  summary = """
+    Plan
+      1. Move Roof at pole p2 from A to B.
+      2. Move Shed at pole p1 from A to C.
+
+      stage   imbalance A  mean losses kW  lowest V   highest V  customers outside
+      now            47.3           0.661     219.8  HIGH 256.9                  1
+      move 1         25.7           0.226     232.4       248.0                  0
+      move 2         18.4           0.156     232.1       243.6                  0
+
+      Every customer ends up within 216 to 253 V at every time entered.
+    """
+  expect Stdout.out == whole_report(summary, "solar_roofs", "roof_and_shed")
+}
+
 test "two moves take off excess at the cost of balance" {
   expect run_on(tempting_balance, ["--spurs", "--moves", "2"]) == 0
   summary = """
@@ -150,6 +205,92 @@ test "two moves take off excess at the cost of balance" {
       STILL OUTSIDE 234 to 253 V: Farm.
     """
   expect Stdout.out == whole_report(summary, "tempting_balance", "two_moves")
+}
+
+test "a third move stays, since the plan would give up too much excess without it" {
+  expect run_on(tempting_balance, ["--spurs", "--moves", "3"]) == 0
+  summary = """
+    Plan
+      1. Move Shed at pole p2 from B to A.
+      2. Move spur lane at pole p4 from B to C.
+         It cuts off Farm.
+      3. Move House at pole p7 from A to B.
+
+      stage   imbalance A  mean losses kW   lowest V  highest V  customers outside
+      now            36.5           0.415  LOW 227.7      242.2                  2
+      move 1         31.9           0.378  LOW 228.1      242.1                  2
+      move 2         24.1           0.307  LOW 230.8      242.1                  1
+      move 3         29.9           0.341  LOW 231.0      242.4                  1
+
+      STILL OUTSIDE 234 to 253 V: Farm.
+    """
+  expect Stdout.out == whole_report(summary, "tempting_balance", "three_moves")
+}
+
+test "a long plan ends when no more moves are worth their visits" {
+  feeder = """
+    source tx 240
+    limits 216 253
+    times milking
+    wire main 0.25 0.27 0.32 0.28
+    span tx p1 ABC main 0.08
+    span p1 p2 ABC main 0.08
+    span p2 p3 ABC main 0.08
+    span p3 p4 ABC main 0.08
+    span p4 p5 ABC main 0.08
+    span p5 p6 ABC main 0.08
+    customer h1 p1 A 0.95 1.04
+    customer h2 p2 A 0.95 0.96
+    customer h3 p3 A 0.95 1.14
+    customer h4 p4 A 0.95 0.99
+    customer h5 p5 A 0.95 0.94
+    customer h6 p6 A 0.95 1.14
+    customer h7 p1 A 0.95 1.45
+    customer h8 p2 A 0.95 1.38
+    customer h9 p3 A 0.95 1.36
+    customer h10 p4 A 0.95 1.03
+    customer h11 p5 A 0.95 1.22
+    customer h12 p6 A 0.95 1.07
+    customer h13 p1 A 0.95 1.00
+    customer h14 p2 A 0.95 0.96
+    customer h15 p3 A 0.95 1.03
+    customer h16 p4 A 0.95 1.46
+    customer h17 p5 A 0.95 1.40
+    customer h18 p6 A 0.95 1.38
+    customer h19 p1 A 0.95 1.38
+    customer h20 p2 A 0.95 1.02
+    customer Pump p6 C 0.85 0.7
+    """
+  expect run_on(feeder, ["--moves", "12", "--width", "2"]) == 0
+  summary = """
+    Plan
+      1. Move h18 at pole p6 from A to C.
+      2. Move h17 at pole p5 from A to B.
+      3. Move h16 at pole p4 from A to B.
+      4. Move h11 at pole p5 from A to C.
+      5. Move h9 at pole p3 from A to B.
+      6. Move h6 at pole p6 from A to B.
+      7. Move h8 at pole p2 from A to C.
+      8. Move h3 at pole p3 from A to C.
+      9. Move h20 at pole p2 from A to B.
+      10. Move h7 at pole p1 from A to C.
+
+      stage    imbalance A  mean losses kW  lowest V  highest V  customers outside
+      now             67.3           1.258     219.5      241.0                  0
+      move 1          58.5           0.996     223.0      238.6                  0
+      move 2          50.0           0.776     225.2      246.0                  0
+      move 3          42.4           0.606     226.9      243.8                  0
+      move 4          35.8           0.485     229.4      243.1                  0
+      move 5          29.8           0.392     230.6      241.5                  0
+      move 6          24.7           0.325     232.6      240.1                  0
+      move 7          19.3           0.269     233.6      239.8                  0
+      move 8          14.7           0.232     235.0      239.4                  0
+      move 9          11.4           0.212     235.5      239.3                  0
+      move 10          7.9           0.196     236.1      239.2                  0
+
+      Every customer ends up within 216 to 253 V at every time entered.
+    """
+  expect Stdout.out == whole_report(summary, "twenty_houses", "ten_moves")
 }
 
 // ---- Cures ----
@@ -216,26 +357,69 @@ test "a cure has to fit in the cuts allowed" {
   expect Stdout.out == whole_report(summary, "dim_lane", "no_moves")
 }
 
-test "a customer on another line doesn't block a cure" {
+test "two small moves that cure a farm only together aren't made while another stays outside" {
   feeder = """
-    source tx 7200
-    limits 6840 7560
-    times noon
-    wire w 0.25 0.27 0.32 0.28
-    span tx east ABC w 20
-    span tx west A w 18.6
-    customer Farm east A 0.9 130
-    customer Dairy east A 0.9 140
-    customer Solar west A 0.95 {each(-312, -313, -314)}
+    source p0 230
+    limits 209.99 253
+    times dawn
+    wire w 0.5 0 0.5 0
+    span p0 gate ABC w 0.5
+    span gate end A w 0.5
+    span p0 away A w 1
+    customer Farm end A 1 4.2
+    customer Lamp gate A 1 0.01
+    customer Porch gate A 1 0.01
+    customer Hall away A 1 9
     """
   expect run_on(feeder) == 0
+  summary = """
+    Plan
+      No moves are suggested.
 
-  // These two moves are equal, since either leaves Dairy a third of a turn behind Farm.
-  expect ["Dairy at pole east from A to B", "Farm at pole east from A to C"].any(
-    move => Stdout.out.starts_with("Plan\n  1. Move {move}.\n\n")
-  )
+      stage  imbalance A  mean losses kW   lowest V  highest V  customers outside
+      now           20.1           2.902  LOW 180.0      220.0                  2
+
+      STILL OUTSIDE 209.99 to 253 V: Farm, Hall.
+    """
+  expect Stdout.out == whole_report(summary, "two_lamps", "no_moves")
+}
+
+// The two lines meet only at the source, and Solar is too high whatever moves.
+const two_lines = """
+  source tx 7200
+  limits 6840 7560
+  times noon
+  wire w 0.25 0.27 0.32 0.28
+  span tx east ABC w 20
+  span tx west A w 18.6
+  customer Farm east A 0.9 130
+  customer Dairy east A 0.9 140
+  customer Solar west A 0.95 -313
+
+  """
+
+test "a customer on another line doesn't block a cure" {
+  expect run_on(two_lines.replace("-313", each("-312", "-313", "-314"))) == 0
+
+  // Moving Dairy to B is the mirror image of this move, and rounding decides between them.
+  expect Stdout.out.starts_with("Plan\n  1. Move Farm at pole east from A to C.\n\n")
   expect Stdout.out.contains(" 6941.9\n") and Stdout.out.contains(" 6992.5\n")
   expect Stdout.out.contains("\n  STILL OUTSIDE 6840 to 7560 V: Solar.\n")
+}
+
+test "with the farm kept, the mirror-image move cures it" {
+  expect run_on(two_lines + "keep Farm\n") == 0
+  summary = """
+    Plan
+      1. Move Dairy at pole east from A to B.
+
+      stage   imbalance A  mean losses kW    lowest V    highest V  customers outside
+      now            46.1          43.392  LOW 6501.8  HIGH 7758.2                  3
+      move 1         20.8          26.520      6941.9  HIGH 7758.2                  1
+
+      STILL OUTSIDE 6840 to 7560 V: Solar.
+    """
+  expect Stdout.out == whole_report(summary, "two_lines", "dairy")
 }
 
 // ---- Spurs ----
@@ -382,6 +566,48 @@ test "a service counts as one cut, without --spurs too" {
   (cuts, first_line) = each(("0", "No moves are suggested."), ("1", "1. Move farm "))
   expect run_on(two_on_one_phase(), ["--cuts", cuts]) == 0
   expect Stdout.out.starts_with("Plan\n  {first_line}")
+}
+
+test "a spur doesn't use up the cuts that five services put to better use" {
+  feeder = """
+    source tx 240
+    limits 216 253
+    times milking
+    wire main 0.25 0.27 0.32 0.28
+    span tx p1 ABC main 0.5
+    span p1 track A main 0.05
+    customer Farm track A 0.9 2.2
+    customer Shed track A 0.9 0
+    customer Hut track A 0.9 0
+    customer h1 p1 A 0.95 1.71
+    customer h2 p1 A 0.95 1.62
+    customer h3 p1 A 0.95 1.56
+    customer h4 p1 A 0.95 1.43
+    customer h5 p1 A 0.95 1.38
+    customer h6 p1 A 0.95 1.27
+    customer h7 p1 A 0.95 1.15
+    customer Pump p1 C 0.85 0.4
+    """
+  expect run_on(feeder, ["--spurs", "--cuts", "5", "--moves", "5", "--width", "1"]) == 0
+  summary = """
+    Plan
+      1. Move h1 at pole p1 from A to C.
+      2. Move h2 at pole p1 from A to B.
+      3. Move h3 at pole p1 from A to C.
+      4. Move h4 at pole p1 from A to B.
+      5. Move h5 at pole p1 from A to B.
+
+      stage   imbalance A  mean losses kW  lowest V  highest V  customers outside
+      now            59.2           1.012     218.0      242.0                  0
+      move 1         46.1           0.674     222.8      238.8                  0
+      move 2         34.1           0.430     226.0      244.7                  0
+      move 3         23.6           0.281     230.0      243.5                  0
+      move 4         12.9           0.181     232.6      240.2                  0
+      move 5          5.2           0.145     235.1      238.3                  0
+
+      Every customer ends up within 216 to 253 V at every time entered.
+    """
+  expect Stdout.out == whole_report(summary, "seven_houses", "five_moves")
 }
 
 // ---- Road order ----
