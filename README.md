@@ -214,5 +214,5 @@ The sweep is compared with answers worked by hand. test/reference.py follows the
 verdict and every figure in the tables with a nodal solver. It tries 60 more with
 `--road-order`, where the list has to be in road order exactly when that solver finds it safe, to
 say so when it isn't, and to be no longer to drive. test/long_plans.py times plans of up to 80
-moves, and test/spare_cuts.py times `--cuts`.
+moves, and test/cuts_speed.py times `--cuts`.
 Nothing has been compared with measurements from a real line.

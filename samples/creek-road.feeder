@@ -1,4 +1,4 @@
-# Creek Road, an invented 400/230 V line. The last farm's lights dim at milking time.
+# Creek Road, an invented 400/230 V feeder. The last farm's lights dim at milking time.
 #
 #   transformer -- p1 -- p2 -- p3 -- p4 -- p5 -- p6
 #                        |           |

@@ -6,11 +6,11 @@ import ./phasor { Complex, Polar }
 // A phasor for each of A, B and C.
 pub type PerPhase = [Complex; 3]
 
-// A line is a span from the source's pole, and everything beyond it. They're numbered from 1, and
-// the source's own pole has 0.
-pub data Lines { count: Size, of_pole: List<Size> }
+// The feeder's lines from the source. Each is a span from the source's pole, and everything beyond
+// it. They're numbered from 1, and the source's own pole has 0.
+pub data SourceLines { count: Size, of_pole: List<Size> }
 
-fn Lines.new(feeder: Feeder) -> Lines {
+fn SourceLines.new(feeder: Feeder) -> SourceLines {
   var count = 0, of_pole = List<Size>()
   for pole in feeder.poles {
     match pole.span?.from {
@@ -23,14 +23,14 @@ fn Lines.new(feeder: Feeder) -> Lines {
     }
   }
 
-  Lines { count, of_pole }
+  SourceLines { count, of_pole }
 }
 
 pub type Circuit {
   pub readonly feeder: Feeder,
   pub readonly source_volts: PerPhase,
   pub readonly demand: List<List<Complex>>,  // in volt-amperes, for each time and then each tap
-  pub readonly lines: Lines,
+  pub readonly source_lines: SourceLines,
   per_kilowatt: ProofOnly<List<Complex>>,
 }
   // The source has the voltage that was entered, with B a third of a turn behind A, and C ahead.
@@ -68,12 +68,12 @@ pub fn Circuit.new(take feeder: Feeder) -> Circuit {
     List.filled_by(feeder.taps.size, tap => per_kilowatt[tap] * feeder.taps[tap].kilowatts[time])
   })
 
-  lines = Lines(feeder)
+  source_lines = SourceLines(feeder)
   Circuit {
     feeder,
     source_volts: [source[0], source[1], source[2]],
     demand,
-    lines,
+    source_lines,
     per_kilowatt: proof_only(per_kilowatt),
   }
 }

@@ -81,7 +81,7 @@ pub fn Estimate.excess(self, limits: Limits) -> F64 {
   @readings.sum(volts => max(max(limits.low - volts, volts - limits.high), 0.0))
 }
 
-// The root mean square of the neutral current, over the times of day and along the line, in amps.
+// The root mean square of the neutral current, over the times of day and along the spans, in amps.
 // It's zero only if every span is balanced all day. Spans with one phase can't be, and are left
 // out.
 pub fn Estimate.imbalance(self, circuit: Circuit) -> F64 {

@@ -10,7 +10,7 @@ pub table Phase | letter: Str | degrees: F64 {
 // The impedance of each phase conductor and of the neutral, for a unit of length.
 pub data Wire { phase_ohms: Complex, neutral_ohms: Complex }
 
-// The line that feeds a pole. `from` is the position of the pole that's nearer the source.
+// The wires that feed a pole. `from` is the position of the pole that's nearer the source.
 pub data Span { from: Size, phases: List<Phase>, wire: Wire, length: F64 }
 
 pub data Pole {

@@ -19,7 +19,7 @@ test "a phase reaches a pole only if every span on the way carries it" {
   expect reached == [[:a, :b, :c], [:a, :b, :c], [:a, :c], [:c], []]
 }
 
-test "a dropped phase can't come back further down the line" {
+test "a dropped phase can't come back further from the source" {
   var feeder = tapering()
   expect feeder.add_pole("beyond", span_from(2, [:a, :b])) fails :phase_missing(:b)
 }

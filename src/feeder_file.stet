@@ -24,19 +24,19 @@ table Quantity | label: Str       | low: F64 | high: F64 {
   kilowatts    | "a load"         | -1e9     | 1e9
 }
 
-data Line { number: Int, keyword: Keyword, words: List<Text> }
+data FileLine { number: Int, keyword: Keyword, words: List<Text> }
 
-fn Line.mistake(self, take message: Text) -> Mistake { Mistake { line: @number, message } }
+fn FileLine.mistake(self, take message: Text) -> Mistake { Mistake { line: @number, message } }
 
-fn Line.malformed(self) -> Mistake { @mistake("expected `{@keyword.form}`") }
+fn FileLine.malformed(self) -> Mistake { @mistake("expected `{@keyword.form}`") }
 
-fn Line.quantity(self, word: Str, kind: Quantity) -> F64 {
+fn FileLine.quantity(self, word: Str, kind: Quantity) -> F64 {
   if word.to_float() is some(number) and kind.low <= number <= kind.high { return number }
   fail @mistake("{kind.label} has to be a number from {kind.low} to {kind.high}, not {word}")
 }
 
 // The letters may be in any order, and the result is in the order A, B, C.
-fn Line.phases(self, word: Str) -> List<Phase> {
+fn FileLine.phases(self, word: Str) -> List<Phase> {
   phases = Phase.all.filter(phase => word.upper_ascii().contains(phase.letter))
   if phases.size != word.size {
     fail @mistake("expected phases such as A, AC or ABC, not {word}")
@@ -50,8 +50,8 @@ fn is_other_line_break(char: Char) -> Bool {
   char is '\r' | '\u{b}' | '\u{c}' | '\u{85}' | '\u{2028}' | '\u{2029}'
 }
 
-fn split_lines(text: Str) -> List<Line> {
-  var lines = List<Line>()
+fn split_lines(text: Str) -> List<FileLine> {
+  var lines = List<FileLine>()
   for index, line in text.trim_prefix("\u{feff}").lines() {
     // This comes first, or a comment could hide what looks like the next line.
     if line.trim().char_list().any(is_other_line_break) {
@@ -71,13 +71,13 @@ fn split_lines(text: Str) -> List<Line> {
       fail Mistake { line: index + 1, message: "there's a control character in this line" }
     }
 
-    lines.push(Line { number: index + 1, keyword, words: words[1..] })
+    lines.push(FileLine { number: index + 1, keyword, words: words[1..] })
   }
 
   lines
 }
 
-fn only_line(lines: [Line], keyword: Keyword) -> Line {
+fn only_line(lines: [FileLine], keyword: Keyword) -> FileLine {
   match lines.filter(line => line.keyword == keyword) {
     [] => fail Mistake { line: none, message: "there's no line `{keyword.form}`" }
     [line] => line
@@ -85,7 +85,7 @@ fn only_line(lines: [Line], keyword: Keyword) -> Line {
   }
 }
 
-fn read_limits(line: Line) -> Limits {
+fn read_limits(line: FileLine) -> Limits {
   [lowest, highest] = line.words else fail line.malformed()
   low = line.quantity(lowest, :volts)
   high = line.quantity(highest, :volts)
@@ -96,7 +96,7 @@ fn read_limits(line: Line) -> Limits {
   Limits { low, high }
 }
 
-fn read_times(line: Line) -> List<Text> {
+fn read_times(line: FileLine) -> List<Text> {
   if line.words.is_empty() { fail line.malformed() }
   if Set.of(line.words).size < line.words.size { fail line.mistake("two times have the same name") }
   line.words
@@ -110,7 +110,7 @@ type Reader {
   customers: Set<Text> = Set(),
 }
 
-fn Reader.new(lines: [Line]) -> Reader {
+fn Reader.new(lines: [FileLine]) -> Reader {
   source = only_line(lines, :source)
   [pole, volts] = source.words else fail source.malformed()
   feeder = Feeder.new(
@@ -123,11 +123,11 @@ fn Reader.new(lines: [Line]) -> Reader {
   Reader { feeder, poles: Map.of_pairs([(pole, 0)]) }
 }
 
-fn Reader.pole(self, line: Line, name: Str) -> Size {
+fn Reader.pole(self, line: FileLine, name: Str) -> Size {
   @poles.get(name) else fail line.mistake("no span above this line leads to {name}")
 }
 
-fn Reader.read_wire(edit self, line: Line) {
+fn Reader.read_wire(edit self, line: FileLine) {
   [name, phase_r, phase_x, neutral_r, neutral_x] = line.words else fail line.malformed()
   if @wires.has(name) { fail line.mistake("there's already a wire named {name}") }
   ohms = [phase_r, phase_x, neutral_r, neutral_x].map(word => line.quantity(word, :ohms))
@@ -137,7 +137,7 @@ fn Reader.read_wire(edit self, line: Line) {
   }
 }
 
-fn Reader.read_span(edit self, line: Line) {
+fn Reader.read_span(edit self, line: FileLine) {
   [from, to, phases, wire, length] = line.words else fail line.malformed()
   if @poles.has(to) {
     fail line.mistake("{to} is already fed, and a feeder can't have a loop")
@@ -155,7 +155,7 @@ fn Reader.read_span(edit self, line: Line) {
   @poles[to] = position
 }
 
-fn Reader.read_customer(edit self, line: Line) {
+fn Reader.read_customer(edit self, line: FileLine) {
   [name, pole_name, letters, factor, ..] = line.words else fail line.malformed()
   if @customers.has(name) { fail line.mistake("there's already a customer named {name}") }
   pole = @pole(line, pole_name)
@@ -173,7 +173,7 @@ fn Reader.read_customer(edit self, line: Line) {
   @customers.add(name)
 }
 
-fn Reader.read_keep(edit self, line: Line) {
+fn Reader.read_keep(edit self, line: FileLine) {
   if line.words.is_empty() { fail line.malformed() }
   unknown = Set.of(line.words.filter(name => not @customers.has(name))).keys()
   if not unknown.is_empty() {
@@ -183,7 +183,7 @@ fn Reader.read_keep(edit self, line: Line) {
   for name in line.words { @feeder.keep(name) }
 }
 
-fn Reader.wiring_mistake(self, line: Line, pole: Str, error: feeder.WiringError) -> Mistake {
+fn Reader.wiring_mistake(self, line: FileLine, pole: Str, error: feeder.WiringError) -> Mistake {
   line.mistake(match error {
     :phase_missing(phase) => "phase {phase.letter} doesn't reach {pole}"
     :wrong_load_count => "expected one load for each of {@feeder.times.join(", ")}"

@@ -19,11 +19,11 @@ data Effect {
 }
 
 // The most that the plan may be left with.
-pub data Tolerance { excess: F64, imbalance: F64 }
+pub data UpperBounds { excess: F64, imbalance: F64 }
 
 pub type Forecast {
   limits: Limits,
-  tolerance: Tolerance,
+  bounds: UpperBounds,
   phases: List<Phase>,
   is_inside: List<Bool>,  // for each tap, whether its customer is inside the limits at every time
   volts: List<[F64; 3]>,
@@ -77,7 +77,7 @@ pub fn Forecast.new(
   circuit: Circuit,
   moves: [Move],
   whole: Estimate,
-  tolerance: Tolerance,
+  bounds: UpperBounds,
 ) -> Forecast {
   proved require identical(whole.circuit, circuit)
 
@@ -106,7 +106,7 @@ pub fn Forecast.new(
   outside = Set.of(customers_outside(feeder, whole))
   var forecast = Forecast {
     limits: feeder.limits,
-    tolerance,
+    bounds,
     phases: whole.phases,
     is_inside: feeder.taps.map(tap => not outside.has(tap.customer)),
     volts,
@@ -118,7 +118,7 @@ pub fn Forecast.new(
   }
 
   forecast.dependents = parallel.filled_by(moves.size, at => {
-    if forecast.might_be_tolerable([at]) { dependent_of(circuit, moves, at) } else { none }
+    if forecast.might_stay_in_bounds([at]) { dependent_of(circuit, moves, at) } else { none }
   })
 
   forecast
@@ -127,12 +127,11 @@ pub fn Forecast.new(
 // Whether it's worth estimating the plan without the moves at these positions. A move that makes
 // room for another is taken to go only if that one goes too.
 pub fn Forecast.might_do_without(self, left_out: [Size]) -> Bool {
-  left_out.all(at => left_out.has(@dependents[at] else at)) and @might_be_tolerable(left_out)
+  left_out.all(at => left_out.has(@dependents[at] else at)) and @might_stay_in_bounds(left_out)
 }
 
-fn Forecast.might_be_tolerable(self, left_out: [Size]) -> Bool {
-  @least_imbalance(left_out) < @tolerance.imbalance
-    and @might_keep_voltages(left_out, @tolerance.excess)
+fn Forecast.might_stay_in_bounds(self, left_out: [Size]) -> Bool {
+  @least_imbalance(left_out) < @bounds.imbalance and @might_keep_voltages(left_out, @bounds.excess)
 }
 
 // The least imbalance to be expected without the moves at these positions.

@@ -1,6 +1,6 @@
 import ./helpers { DrawnCustomer, circuit_of, one_span }
 
-// The loads are small beside what the line can carry, as they are wherever a plan is long.
+// The loads are small beside what the feeder can carry, as they are wherever a plan is long.
 fn village(customers: [DrawnCustomer]) -> Circuit {
   var text = "source p0 230\nlimits 227 231\ntimes day night\nwire w 0.3 0.25 0.4 0.3\n"
   for pole in 0..7 { text.add("span p{pole / 2} p{pole + 1} ABC w 0.1\n") }
@@ -24,7 +24,7 @@ fn estimate_without(circuit: Circuit, moves: [Move], left_out: [Size]) -> Estima
   Estimate(circuit, phases)
 }
 
-const anything = Tolerance { excess: F64.infinity(), imbalance: F64.infinity() }
+const anything = UpperBounds { excess: F64.infinity(), imbalance: F64.infinity() }
 
 // The first six customers each move on by one phase, or back by one.
 fn check_never_too_gloomy(customers: [DrawnCustomer], goes_back: [Bool; 6]) {

@@ -104,8 +104,8 @@ pub fn DrawnRoad.text(self) -> Text {
   text
 }
 
-// A few drawn feeders ask for more than the line can carry. If this is true they don't, since every
-// drop is then under half the source's voltage, and each pass of a sweep shrinks the error.
+// A few drawn feeders ask for more than their wires can carry. If this is true they don't, since
+// every drop is then under half the source's voltage, and each pass of a sweep shrinks the error.
 pub fn is_surely_carried(circuit: Circuit) -> Bool {
   feeder = circuit.feeder
   var ohms = List<F64>()  // at most, to each pole and back

@@ -76,7 +76,7 @@ pub spec fn distance_squared(one: Complex, other: Complex) -> F64 {
   (one.re - other.re) * (one.re - other.re) + (one.im - other.im) * (one.im - other.im)
 }
 
-// No voltage along the line moved by more than a billionth of the source's. That's README.md's
+// No voltage on the feeder moved by more than a billionth of the source's. That's README.md's
 // tolerance, written out so that loosening the code's doesn't loosen the claim.
 pub spec fn has_settled(source_volts: F64, before: [PerPhase], after: [PerPhase]) -> Bool {
   before.size == after.size and every pole in 1..after.size {

@@ -535,7 +535,7 @@ test "a smaller spur moves if the best one cuts off too many, counting those wit
   expect Stdout.out == report_that_moves_ridge()
 }
 
-test "a plan may cut off exactly as many as are allowed, on a spur from a two-phase line" {
+test "a plan may cut off exactly as many as are allowed, on a spur from a two-phase lane" {
   feeder = road_heading + """
     span tx p1 ABC main 0.5
     span p1 lane AC spur 0.05

@@ -65,7 +65,7 @@ fn steps(plan: Plan) -> Text {
 }
 
 fn order_warning(plan: Plan, wants_road_order: Bool) -> Str {
-  if not wants_road_order or road_order.is_followed_by(plan) { return "" }
+  if not wants_road_order or road_order.is_in_road_order(plan) { return "" }
   "  NOT IN ROAD ORDER, for safety. Make the moves in the order listed.\n"
 }
 

@@ -17,7 +17,7 @@ fn along_the_road(feeder: Feeder, moves: [Move]) -> List<Move> {
   moves.sorted_by(move => feeder.route_to(feeder.pole_of(move.target)))
 }
 
-pub fn is_followed_by(plan: Plan) -> Bool {
+pub fn is_in_road_order(plan: Plan) -> Bool {
   plan.moves == along_the_road(plan.circuit.feeder, plan.moves)
 }
 

@@ -120,7 +120,7 @@ fn check_any_plan(text: Str, drawn_moves: [DrawnMove]) {
   in_road_order = met_from(feeder, 0, plan.moves)
   if plan_if_safe(circuit, in_road_order) is not none { expect moves == in_road_order }
 
-  expect is_followed_by(arranged) == (moves == in_road_order)
+  expect is_in_road_order(arranged) == (moves == in_road_order)
   expect drive(feeder, moves) <= drive(feeder, plan.moves)
   expect round_trip(feeder, plan.moves).is_near(drive(feeder, plan.moves) / 1000.0, 1e-9)
 
@@ -153,8 +153,8 @@ test "so does a plan with spurs" (drawn: DrawnRoad, moves: [DrawnMove; 20]) {
   check_any_plan(drawn.text(), moves)
 }
 
-// The limits are tight and the line is straight, so moves often have to wait for a farther one.
-test "so does a plan on a crowded line" (customers: [DrawnCustomer; 7], moves: [DrawnMove; 30]) {
+// The limits are tight and the road is straight, so moves often have to wait for a farther one.
+test "so does a plan on a crowded road" (customers: [DrawnCustomer; 7], moves: [DrawnMove; 30]) {
   var text = "source p0 240\nlimits 226 246\ntimes milking\nwire w 0.25 0.27 0.32 0.28\n"
   for pole in 0..4 { text.add("span p{pole} p{pole + 1} ABC w 0.1\n") }
   for at, customer in customers {

@@ -5,7 +5,7 @@ import ./circuit { Circuit }
 import ./cuts { a_move_adds_its_own, count_cuts, fewer_moves_cut_no_more, number_cut_off }
 import ./estimate { Estimate, customers_outside }
 import ./feeder { Feeder, Phase, Target }
-import ./forecast { Forecast, Tolerance }
+import ./forecast { Forecast, UpperBounds }
 import ./plan { Move, Plan, phases_after, plan_if_safe, try_move }
 
 pub type Width = Int where it >= 1
@@ -189,12 +189,12 @@ fn Draft.forecast(
   proved require identical(whole.circuit, circuit)
 
   if @moves.size <= max_short_plan { return none }
-  tolerance = Tolerance {
+  bounds = UpperBounds {
     excess: min(@score.excess + needed.excess, ceiling),
     imbalance: @score.imbalance + needed.imbalance,
   }
 
-  Forecast(circuit, @moves, whole, tolerance) catch _unsolved { return none }
+  Forecast(circuit, @moves, whole, bounds) catch _unsolved { return none }
 }
 
 // The best draft of its length may owe its place to a sliver of excess, from a move that does

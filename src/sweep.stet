@@ -188,8 +188,8 @@ fn Phasors.hold_settled_lines(edit self, circuit: Circuit, edit before: [PerPhas
   }
 
   // The far poles move most, so one look is usually enough for a line that hasn't settled.
-  var has_settled = List.filled(circuit.lines.count + 1, true)
-  for at, line in reverse circuit.lines.of_pole {
+  var has_settled = List.filled(circuit.source_lines.count + 1, true)
+  for at, line in reverse circuit.source_lines.of_pole {
     if not has_settled[line] { continue }
     for phase in 0..3 {
       step = (@volts[at][phase] - before[at][phase]).magnitude_squared().sqrt()
@@ -199,7 +199,7 @@ fn Phasors.hold_settled_lines(edit self, circuit: Circuit, edit before: [PerPhas
     }
   }
 
-  for at, line in circuit.lines.of_pole {
+  for at, line in circuit.source_lines.of_pole {
     if has_settled[line] { @volts[at] = before[at] } else { before[at] = @volts[at] }
   }
 }
@@ -251,7 +251,7 @@ pub fn solve(circuit: Circuit, time: Size, phases: [Phase]) -> Flow {
     phasors.sweep_back(circuit, time, phases)
     change = phasors.sweep_out(circuit.feeder)
     if change <= settling_tolerance { break }
-    if circuit.lines.count > 1 { phasors.hold_settled_lines(circuit, edit before) }
+    if circuit.source_lines.count > 1 { phasors.hold_settled_lines(circuit, edit before) }
   }
 
   accounts = phasors.accounts(circuit, time)

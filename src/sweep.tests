@@ -36,14 +36,14 @@ test "no load, or a vanishing one, leaves the source's voltage" {
   expect flow.phasors.volts[1][0].magnitude().is_near(230.0, 1e-9)
 }
 
-test "a load that the line can't deliver gives no result" {
+test "a load that the feeder can't deliver gives no result" {
   // The most that 230 V can send through 1 ohm is 13.225 kW. 52.9 kW makes the first sweep give 0
   // V.
   expect solve_one_span(["farm end A 1 13.1"]).phasors.volts[1][0].magnitude() > 115.0
   expect solve_one_span(["farm end A 1 {each(13.3, 52.9, 1e9)}"]) fails :not_settled
 }
 
-test "a line with reactance settles just under the most that it can carry, and not just over" {
+test "a span with reactance settles just under the most that it can carry, and not just over" {
   // That's 230² / (2 |Z| (1 + cos 12.3°)), which is 44.2 kVA or 39.78 kW. The angle is the loop's
   // less the load's.
   (kilowatts, settles) = each((39.7, true), (40.0, false))

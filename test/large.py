@@ -1,5 +1,5 @@
 #!/usr/bin/env python3
-"""Plans for a feeder that's large for a rural line, and estimates one that's far larger."""
+"""Plans for a feeder that's large for a rural one, and estimates one that's far larger."""
 import os
 import random
 import subprocess

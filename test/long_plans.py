@@ -36,11 +36,11 @@ for seed, options in enumerate([[], ["--road-order"], ["--spurs"]] * 2):
     short, long = (seconds_a_move(feeder.text(), moves, *options) for moves in (10, 60))
     assert long < 4 * short, f"seed {seed}: a move took {long / short:.0f} times as long in a plan of 60 as of 10"
 
-line = "source p0 240\nlimits 216 253\ntimes a b c d\nwire w 0.25 0.27 0.32 0.28\n"
+rebuilt = "source p0 240\nlimits 216 253\ntimes a b c d\nwire w 0.25 0.27 0.32 0.28\n"
 for pole in range(1, 201):
-    line += f"span p{pole - 1} p{pole} ABC w 0.001\ncustomer c{pole} p{pole} A 0.95 0.1 0.4 0.2 0.3\n"
-imbalances = plan(line, 80)
+    rebuilt += f"span p{pole - 1} p{pole} ABC w 0.001\ncustomer c{pole} p{pole} A 0.95 0.1 0.4 0.2 0.3\n"
+imbalances = plan(rebuilt, 80)
 assert len(imbalances) == 81 and imbalances[-1] <= 36.3, imbalances
 
 # With limits this tight, most stretches of the list can't safely be in road order.
-assert len(plan(line.replace("216 253", "236 245"), 80, "--road-order")) == 81
+assert len(plan(rebuilt.replace("216 253", "236 245"), 80, "--road-order")) == 81
