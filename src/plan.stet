@@ -109,18 +109,8 @@ spec fn spares_everyone(limits: Limits, before: [F64], after: [F64]) -> Bool {
   }
 }
 
-// The harm itself: a reading that's inside the limits at one stage is inside at every later one.
-pub proof fn inside_stays_inside(plan: Plan, earlier: Size, later: Size, reading: Size) {
-  require earlier < later < plan.stages.size, reading < plan.stages[earlier].readings.size
-
-  spec limits = plan.circuit.feeder.limits
-  claim if limits.low <= plan.stages[earlier].readings[reading] <= limits.high {
-    limits.low <= plan.stages[later].readings[reading] <= limits.high
-  }
-}
-
-// The same from a customer's side, with no mention of readings. Every customer has a voltage at
-// every stage and time, and no later stage takes it outside the limits, or further outside.
+// The harm itself, from a customer's side. Every customer has a voltage at every stage and time,
+// and no later stage takes it outside the limits, or further outside.
 pub proof fn no_customer_is_harmed(plan: Plan, earlier: Size, later: Size, time: Size, tap: Size) {
   spec feeder = plan.circuit.feeder
 
