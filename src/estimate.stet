@@ -2,6 +2,7 @@
 import ./circuit { Circuit }
 import ./feeder { Feeder, Limits, Phase }
 import ./laws { Problem }
+import ./phasor { Complex }
 import ./sweep { Flow, SweepError }
 
 pub type Estimate {
@@ -77,25 +78,34 @@ pub fn Estimate.volts(self, time: Size, tap: Size) -> F64 {
 }
 
 // How far each reading is outside the limits, added up, in volts.
-pub fn Estimate.excess(self, limits: Limits) -> F64 {
-  @readings.sum(volts => max(max(limits.low - volts, volts - limits.high), 0.0))
-}
+pub fn Estimate.excess(self, limits: Limits) -> F64 { @readings.sum(volts => limits.excess(volts)) }
 
-// The root mean square of the neutral current, over the times of day and along the spans, in amps.
-// It's zero only if every span is balanced all day. Spans with one phase can't be, and are left
-// out.
-pub fn Estimate.imbalance(self, circuit: Circuit) -> F64 {
-  var squares = 0.0, length = 0.0
+// Visits each neutral current that counts toward the imbalance, with its weight, and returns the
+// total weight. A span counts by its length, at every time. One with a single phase can't be
+// balanced, so it's left out.
+pub fn Estimate.each_neutral_current(self, circuit: Circuit, visit: fn(Complex, F64)) -> F64 {
+  var total_weight = 0.0
   for flow in @flows {
     for at, pole in circuit.feeder.poles {
       span = pole.span else continue
       if span.phases.size == 1 { continue }
-      squares += sweep.neutral_amps(flow.phasors.amps[at]).magnitude_squared() * span.length
-      length += span.length
+      visit(sweep.neutral_amps(flow.phasors.amps[at]), span.length)
+      total_weight += span.length
     }
   }
 
-  if length == 0.0 { 0.0 } else { (squares / length).sqrt() }
+  total_weight
+}
+
+// The root mean square of the neutral current, over the times of day and along the spans, in amps.
+// It's zero only if every span that counts is balanced all day.
+pub fn Estimate.imbalance(self, circuit: Circuit) -> F64 {
+  var squares = 0.0
+  total_weight = @each_neutral_current(circuit, (amps, weight) => {
+    squares += amps.magnitude_squared() * weight
+  })
+
+  if total_weight == 0.0 { 0.0 } else { (squares / total_weight).sqrt() }
 }
 
 pub spec fn is_ever_outside(stage: Estimate, tap: Int, limits: Limits) -> Bool {

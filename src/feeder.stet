@@ -37,6 +37,9 @@ pub data Limits { low: F64, high: F64 } where low < high
 
 pub fn Limits.has(self, volts: F64) -> Bool { @low <= volts <= @high }
 
+// How far a voltage is outside the limits, which is zero if it's inside them.
+pub fn Limits.excess(self, volts: F64) -> F64 { max(max(@low - volts, volts - @high), 0.0) }
+
 pub type Feeder {
   pub readonly source_volts: F64,
   pub readonly limits: Limits,

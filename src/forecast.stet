@@ -5,7 +5,6 @@ import ./circuit { Circuit }
 import ./estimate { Estimate, customers_outside }
 import ./feeder { Limits, Phase }
 import ./plan { Move, first_refused, phases_after }
-import ./sweep
 
 // Loads draw constant power, so effects don't quite add up. Each is given this much benefit of the
 // doubt, as a share of its size.
@@ -46,18 +45,13 @@ fn volts_on_each_phase(circuit: Circuit, stage: Estimate) -> List<[F64; 3]> {
 
 // The parts of every neutral current that counts, weighted so that their length is the imbalance.
 fn neutral_currents(circuit: Circuit, stage: Estimate) -> List<F64> {
-  var parts = List<F64>(), length = 0.0
-  for flow in stage.flows {
-    for at, pole in circuit.feeder.poles {
-      span = pole.span else continue
-      if span.phases.size == 1 { continue }
-      amps = sweep.neutral_amps(flow.phasors.amps[at]) * span.length.sqrt()
-      parts.extend([amps.re, amps.im])
-      length += span.length
-    }
-  }
+  var parts = List<F64>()
+  total_weight = stage.each_neutral_current(circuit, (amps, weight) => {
+    weighted = amps * weight.sqrt()
+    parts.extend([weighted.re, weighted.im])
+  })
 
-  parts.map(part => part / length.sqrt())
+  parts.map(part => part / total_weight.sqrt())
 }
 
 fn dot(one: [F64], other: [F64]) -> F64 {
@@ -165,7 +159,7 @@ fn Forecast.might_keep_voltages(self, left_out: [Size], most: F64) -> Bool {
         margin += doubt * max(changes[0].abs(), max(changes[1].abs(), changes[2].abs()))
       }
 
-      beyond = max(@limits.low - volts, volts - @limits.high) - margin
+      beyond = @limits.excess(volts) - margin
       if beyond <= 0.0 { continue }
       excess += beyond
       if @is_inside[tap] or excess > most { return false }
