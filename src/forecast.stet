@@ -17,20 +17,25 @@ data Effect {
   amps: List<F64>,                  // the change in each of the neutral currents
 }
 
-// The most that the plan may be left with.
-pub data UpperBounds { excess: F64, imbalance: F64 }
-
-pub type Forecast {
+// What leaving out each move does, in a form that's quick to add up.
+type Effects {
   limits: Limits,
-  bounds: UpperBounds,
   phases: List<Phase>,
   is_inside: List<Bool>,  // for each tap, whether its customer is inside the limits at every time
   volts: List<[F64; 3]>,
-  effects: List<Effect>,
+  of_move: List<Effect>,
   // The dot products that give the square of the imbalance, for any sum of effects.
   imbalance_squared: F64,
   with_whole: List<F64>,
   with_each_other: List<List<F64>>,
+}
+
+// The most that the plan may be left with.
+pub data UpperBounds { excess: F64, imbalance: F64 }
+
+pub type Forecast {
+  effects: Effects,
+  bounds: UpperBounds,
   // For each move that looks spare, the first later one that's refused without it.
   dependents: List<Size?>,
 }
@@ -60,25 +65,13 @@ fn dot(one: [F64], other: [F64]) -> F64 {
   sum
 }
 
-// The first move that would be refused without the one at this position.
-fn dependent_of(circuit: Circuit, moves: [Move], left_out: Size) -> Size? {
-  before = Estimate(circuit, phases_after(circuit, moves[..left_out]))
-  left_out + 1 + try first_refused(circuit, before, moves[left_out + 1..])
-}
-
-// `whole` is the feeder after all the moves. This fails if it can't be solved without one of them.
-pub fn Forecast.new(
-  circuit: Circuit,
-  moves: [Move],
-  whole: Estimate,
-  bounds: UpperBounds,
-) -> Forecast {
+fn Effects.new(circuit: Circuit, moves: [Move], whole: Estimate) -> Effects {
   proved require identical(whole.circuit, circuit)
 
   feeder = circuit.feeder
   volts = volts_on_each_phase(circuit, whole)
   amps = neutral_currents(circuit, whole)
-  effects = parallel.map(moves, move => {
+  of_move = parallel.map(moves, move => {
     old_phases = feeder.taps_of(move.target).map(tap => (tap, feeder.taps[tap].phase))
     var phases = copy whole.phases
     for (tap, phase) in old_phases { phases[tap] = phase }
@@ -98,38 +91,20 @@ pub fn Forecast.new(
   })
 
   outside = Set.of(customers_outside(feeder, whole))
-  var forecast = Forecast {
+  Effects {
     limits: feeder.limits,
-    bounds,
     phases: whole.phases,
     is_inside: feeder.taps.map(tap => not outside.has(tap.customer)),
     volts,
     imbalance_squared: dot(amps, amps),
-    with_whole: effects.map(effect => dot(effect.amps, amps)),
-    with_each_other: parallel.map(effects, one => effects.map(other => dot(one.amps, other.amps))),
-    effects,
-    dependents: [],
+    with_whole: of_move.map(effect => dot(effect.amps, amps)),
+    with_each_other: parallel.map(of_move, one => of_move.map(other => dot(one.amps, other.amps))),
+    of_move,
   }
-
-  forecast.dependents = parallel.filled_by(moves.size, at => {
-    if forecast.might_stay_in_bounds([at]) { dependent_of(circuit, moves, at) } else { none }
-  })
-
-  forecast
-}
-
-// Whether it's worth estimating the plan without the moves at these positions. A move that makes
-// room for another is taken to go only if that one goes too.
-pub fn Forecast.might_do_without(self, left_out: [Size]) -> Bool {
-  left_out.all(at => left_out.has(@dependents[at] else at)) and @might_stay_in_bounds(left_out)
-}
-
-fn Forecast.might_stay_in_bounds(self, left_out: [Size]) -> Bool {
-  @least_imbalance(left_out) < @bounds.imbalance and @might_keep_voltages(left_out, @bounds.excess)
 }
 
 // The least imbalance to be expected without the moves at these positions.
-fn Forecast.least_imbalance(self, left_out: [Size]) -> F64 {
+fn Effects.least_imbalance(self, left_out: [Size]) -> F64 {
   var squared = @imbalance_squared, margin = 0.0
   for one in left_out {
     squared += 2.0 * @with_whole[one] + left_out.sum(other => @with_each_other[one][other])
@@ -141,10 +116,10 @@ fn Forecast.least_imbalance(self, left_out: [Size]) -> F64 {
 }
 
 // Whether the excess might be within `most` without those moves, with nobody else outside.
-fn Forecast.might_keep_voltages(self, left_out: [Size], most: F64) -> Bool {
+fn Effects.might_keep_voltages(self, left_out: [Size], most: F64) -> Bool {
   var phases = copy @phases
   for one in left_out {
-    for (tap, phase) in @effects[one].old_phases { phases[tap] = phase }
+    for (tap, phase) in @of_move[one].old_phases { phases[tap] = phase }
   }
 
   var excess = 0.0
@@ -154,7 +129,7 @@ fn Forecast.might_keep_voltages(self, left_out: [Size], most: F64) -> Bool {
       var volts = @volts[first + tap][Int(phase)], margin = 0.001
       for one in left_out {
         // An effect may happen to cancel out on one phase, so its size is that on the worst.
-        changes = @effects[one].volts[first + tap]
+        changes = @of_move[one].volts[first + tap]
         volts += changes[Int(phase)]
         margin += doubt * max(changes[0].abs(), max(changes[1].abs(), changes[2].abs()))
       }
@@ -167,4 +142,38 @@ fn Forecast.might_keep_voltages(self, left_out: [Size], most: F64) -> Bool {
   }
 
   true
+}
+
+fn Effects.might_stay_within(self, bounds: UpperBounds, left_out: [Size]) -> Bool {
+  @least_imbalance(left_out) < bounds.imbalance and @might_keep_voltages(left_out, bounds.excess)
+}
+
+// The first move that would be refused without the one at this position.
+fn dependent_of(circuit: Circuit, moves: [Move], left_out: Size) -> Size? {
+  before = Estimate(circuit, phases_after(circuit, moves[..left_out]))
+  left_out + 1 + try first_refused(circuit, before, moves[left_out + 1..])
+}
+
+// `whole` is the feeder after all the moves. This fails if it can't be solved without one of them.
+pub fn Forecast.new(
+  circuit: Circuit,
+  moves: [Move],
+  whole: Estimate,
+  bounds: UpperBounds,
+) -> Forecast {
+  proved require identical(whole.circuit, circuit)
+
+  effects = Effects(circuit, moves, whole)
+  dependents = parallel.filled_by(moves.size, at => {
+    if effects.might_stay_within(bounds, [at]) { dependent_of(circuit, moves, at) } else { none }
+  })
+
+  Forecast { effects, bounds, dependents }
+}
+
+// Whether it's worth estimating the plan without the moves at these positions. A move that makes
+// room for another is taken to go only if that one goes too.
+pub fn Forecast.might_do_without(self, left_out: [Size]) -> Bool {
+  left_out.all(at => left_out.has(@dependents[at] else at))
+    and @effects.might_stay_within(@bounds, left_out)
 }

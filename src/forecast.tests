@@ -45,9 +45,9 @@ fn check_never_too_gloomy(customers: [DrawnCustomer], goes_back: [Bool; 6]) {
       List.filled_by(moves.size, at => Size(at)).filter(at => (chosen >> at) & 1 == 1)
     if left_out.size > 3 { continue }
     actual = estimate_without(circuit, moves, left_out)
-    expect forecast.least_imbalance(left_out) <= actual.imbalance(circuit) + 1e-6
+    expect forecast.effects.least_imbalance(left_out) <= actual.imbalance(circuit) + 1e-6
     if outside.has_all(Set.of(customers_outside(feeder, actual))) {
-      expect forecast.might_keep_voltages(left_out, actual.excess(feeder.limits))
+      expect forecast.effects.might_keep_voltages(left_out, actual.excess(feeder.limits))
     }
   }
 }
@@ -78,8 +78,8 @@ test "it does rule out moves that are needed for balance, for a cure or against 
   circuit = circuit_of(one_span(limits, "noon", ["x end A 1 2", "y end A 1 2", "z end A 1 2"]))
   moves = [Move { target: :service(1), to: :b }, Move { target: :service(2), to: :c }]
   forecast = Forecast(circuit, moves, estimate_without(circuit, moves, []), anything)
-  expect 24.0 < forecast.least_imbalance([0, 1]) < 30.0
-  expect forecast.might_keep_voltages([0, 1], most) == expected
+  expect 24.0 < forecast.effects.least_imbalance([0, 1]) < 30.0
+  expect forecast.effects.might_keep_voltages([0, 1], most) == expected
 }
 
 test "a move that makes room for another goes only with that one" {
