@@ -74,11 +74,12 @@ spec fn Accounts.add_up(self) -> Bool {
 
 pub type SweepError = not_settled | power_mismatch
 
-fn check_result(accounts: Accounts, last_change: F64) {
-  claim succeeds == (last_change <= 1e-9 and accounts.add_up())
+fn check_result(accounts: Accounts, has_settled: Bool) {
+  claim succeeds == (has_settled and accounts.add_up())
 
-  // Each test is written so that a NaN fails it.
-  if not (last_change <= settling_tolerance) { fail SweepError.not_settled }
+  if not has_settled { fail SweepError.not_settled }
+
+  // This is written so that a NaN fails it.
   if not (accounts.mismatch() <= power_tolerance * (accounts.load_size + 1.0)) {
     fail SweepError.power_mismatch
   }
@@ -136,15 +137,12 @@ fn Phasors.sweep_back(edit self, circuit: Circuit, time: Size, phases: [Phase]) 
   }
 }
 
-// Subtracts each span's drop, from the source outward. Returns the largest change, as a share of
-// the source's voltage.
-fn Phasors.sweep_out(edit self, feeder: Feeder) -> F64 {
+// Subtracts each span's drop, from the source outward.
+fn Phasors.sweep_out(edit self, feeder: Feeder) {
   proved require @volts.size == feeder.poles.size, @amps.size == feeder.poles.size
   claim laws.drops_add_up(feeder.poles, @volts, @amps)
   claim identical(@amps, old @amps) and identical(@volts[0], (old @volts)[0])
-  claim if result <= 1e-9 { laws.has_settled(feeder.source_volts, old @volts, @volts) }
 
-  var largest_squared = 0.0
   for at, pole in feeder.poles {
     invariant @volts.size == feeder.poles.size and identical(@volts[0], (old @volts)[0])
     invariant every done in 0..at {
@@ -153,54 +151,69 @@ fn Phasors.sweep_out(edit self, feeder: Feeder) -> F64 {
       }
     }
 
-    invariant every later in at..@volts.size { identical(@volts[later], (old @volts)[later]) }
-    invariant largest_squared.is_nan() or every done in 1..at {
-      every phase in 0..3 {
-        0.0
-          <= laws.distance_squared(@volts[done][phase], (old @volts)[done][phase])
-          <= largest_squared
-      }
-    }
-
     span = pole.span else continue
     neutral_drop = span.wire.neutral_ohms * neutral_amps(@amps[at])
     for phase in 0..3 {
       drop = (span.wire.phase_ohms * @amps[at][phase] + neutral_drop) * span.length
-      volts = @volts[span.from][phase] - drop
-      largest_squared = max(largest_squared, (volts - @volts[at][phase]).magnitude_squared())
-      @volts[at][phase] = volts
+      @volts[at][phase] = @volts[span.from][phase] - drop
     }
   }
-
-  largest_squared.sqrt() / feeder.source_volts
 }
 
-// Takes back the last pass on each line that has settled, so that the next pass repeats it exactly.
-// Otherwise a line's voltages would depend on how many passes another line needs, and a move there
-// could tip their rounding and seem to do harm. `before` is brought up to date for the next pass.
-fn Phasors.hold_settled_lines(edit self, circuit: Circuit, edit before: [PerPhase]) {
-  proved require before.size == @volts.size
-  claim @volts.size == before.size and identical(@amps, old @amps)
-  claim every at in 0..before.size {
-    if identical((old @volts)[at], (old before)[at]) {
-      identical(@volts[at], (old @volts)[at]) and identical(before[at], (old @volts)[at])
-    }
+fn hardly_changed(before: Complex, after: Complex, source_volts: F64) -> Bool {
+  claim result == (laws.distance_squared(after, before).sqrt() / source_volts <= 1e-9)
+
+  // This is written so that a NaN fails it.
+  (after - before).magnitude_squared().sqrt() / source_volts <= settling_tolerance
+}
+
+// For each line from the source, whether the last pass hardly changed any of its voltages.
+fn Phasors.settled_lines(self, circuit: Circuit, earlier_volts: [PerPhase]) -> List<Bool> {
+  proved require earlier_volts.size == @volts.size
+  claim if not result.has(false) {
+    laws.has_settled(circuit.feeder.source_volts, earlier_volts, @volts)
   }
+
+  source_volts = circuit.feeder.source_volts
 
   // The far poles move most, so one look is usually enough for a line that hasn't settled.
   var has_settled = List.filled(circuit.source_lines.count + 1, true)
-  for at, line in reverse circuit.source_lines.of_pole {
+  for at, volts in reverse @volts {
+    invariant has_settled.has(false) or every done in at..@volts.size {
+      every phase in 0..3 {
+        hardly_changed(earlier_volts[done][phase], @volts[done][phase], source_volts)
+      }
+    }
+
+    line = circuit.source_lines.of_pole[at]
     if not has_settled[line] { continue }
     for phase in 0..3 {
-      step = (@volts[at][phase] - before[at][phase]).magnitude_squared().sqrt()
-      if not (step / circuit.feeder.source_volts <= settling_tolerance) {
+      if not hardly_changed(earlier_volts[at][phase], volts[phase], source_volts) {
         has_settled[line] = false
       }
     }
   }
 
+  has_settled
+}
+
+// Takes back the last pass on each line that has settled, so that the next pass repeats it exactly.
+// Otherwise a line's voltages would depend on how many passes another line needs, and a move there
+// could tip their rounding and seem to do harm.
+fn Phasors.hold_settled_lines(
+  edit self,
+  circuit: Circuit,
+  settled: [Bool],
+  earlier_volts: [PerPhase],
+) {
+  proved require earlier_volts.size == @volts.size
+  claim @volts.size == earlier_volts.size and identical(@amps, old @amps)
+  claim every at in 0..@volts.size {
+    identical(@volts[at], (old @volts)[at]) or identical(@volts[at], earlier_volts[at])
+  }
+
   for at, line in circuit.source_lines.of_pole {
-    if has_settled[line] { @volts[at] = before[at] } else { before[at] = @volts[at] }
+    if settled[line] { @volts[at] = earlier_volts[at] }
   }
 }
 
@@ -242,20 +255,21 @@ pub fn solve(circuit: Circuit, time: Size, phases: [Phase]) -> Flow {
     amps: List.filled(poles.size, [zero; 3]),
   }
 
-  var change = F64.infinity(), before = copy phasors.volts
-  spec var earlier_volts = phasors.volts
+  var earlier_volts = copy phasors.volts, has_settled = false
   for _ in 0..max_sweeps {
-    invariant not (change <= settling_tolerance)
+    invariant not has_settled
 
-    spec earlier_volts = phasors.volts
+    earlier_volts.copy_from(phasors.volts)
     phasors.sweep_back(circuit, time, phases)
-    change = phasors.sweep_out(circuit.feeder)
-    if change <= settling_tolerance { break }
-    if circuit.source_lines.count > 1 { phasors.hold_settled_lines(circuit, edit before) }
+    phasors.sweep_out(circuit.feeder)
+    settled = phasors.settled_lines(circuit, earlier_volts)
+    has_settled = not settled.has(false)
+    if has_settled { break }
+    phasors.hold_settled_lines(circuit, settled, earlier_volts)
   }
 
   accounts = phasors.accounts(circuit, time)
-  check_result(accounts, change)
+  check_result(accounts, has_settled)
   Flow {
     phasors,
     accounts,

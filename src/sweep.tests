@@ -68,22 +68,31 @@ test "a sweep gets 500 passes" {
   expect solve_one_span(["farm end A 1 13.2229"]) fails :not_settled
 }
 
+test "a line has settled only if no voltage on it moved by over a billionth of the source's" {
+  circuit = circuit_of(one_span("216 253", "noon", ["farm end A 1 4.2"]) + "span tx east ABC w 1")
+  phasors = solve(circuit, 0, [:a]).phasors
+  (share, has_settled) = each((0.9e-9, true), (2e-9, false), (F64.nan(), false))
+  var earlier_volts = copy phasors.volts
+  earlier_volts[1][each(0..3)].re += share * 230.0
+  expect phasors.settled_lines(circuit, earlier_volts) == [true, has_settled, true]
+}
+
 test "the check refuses a sweep that's still moving, or whose power doesn't add up" {
   flow = solve_one_span(["farm end A 1 4.2"])
-  expect check_result(flow.accounts, each(2e-9, F64.nan())) fails :not_settled
+  expect check_result(flow.accounts, false) fails :not_settled
 
   // The tolerance here is 0.0042 VA.
   stray = each(Complex { re: 0.005, im: 0.0 }, Complex { re: 0.0, im: -0.005 }, zero * F64.nan())
   accounts = Accounts { ..flow.accounts, losses: flow.accounts.losses + stray }
-  expect check_result(accounts, 0.0) fails :power_mismatch
+  expect check_result(accounts, true) fails :power_mismatch
 }
 
 test "currents that don't deliver the loads fail the power check" {
   circuit = circuit_of(one_span("216 253", "noon", ["farm end A 1 4.2"]))
   var phasors = solve(circuit, 0, [:a]).phasors
-  check_result(phasors.accounts(circuit, 0), 0.0)
+  check_result(phasors.accounts(circuit, 0), true)
   phasors.amps[each(0, 1)][each(0..3)].re += 0.1
-  expect check_result(phasors.accounts(circuit, 0), 0.0) fails :power_mismatch
+  expect check_result(phasors.accounts(circuit, 0), true) fails :power_mismatch
 }
 
 test "each pole passes on the current that its own loads don't use" (drawn: DrawnFeeder) {
