@@ -59,7 +59,7 @@ test "a forecast never says that leaving moves out costs more than it does" (
   check_never_too_gloomy(customers, goes_back)
 }
 
-test "nor where a move's effect nearly cancels out on a bystander's phase" {
+test "a forecast isn't too gloomy where a move's effect nearly cancels out for a bystander" {
   var customers = List.filled(12, DrawnCustomer { pole: 0, phase: 0, loads: [0, 0] })
   customers[1] = DrawnCustomer { pole: 6, phase: 1, loads: [0, 8] }
   customers[4] = DrawnCustomer { pole: 6, phase: 2, loads: [0, 0] }
@@ -67,7 +67,7 @@ test "nor where a move's effect nearly cancels out on a bystander's phase" {
   check_never_too_gloomy(customers, [false, false, false, false, false, true])
 }
 
-test "it does rule out moves that are needed for balance, for a cure or against excess" {
+test "a forecast rules out moves that are needed for balance, for a cure or against excess" {
   // Spread out, the three get 225.6 V. Together on A they get 200 V, and an excess of 78 V at most.
   (limits, most, expected) = each(
     ("190 253", 0.0, true),

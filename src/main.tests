@@ -407,7 +407,7 @@ test "a customer on another line doesn't block a cure" {
   expect Stdout.out.contains("\n  STILL OUTSIDE 6840 to 7560 V: Solar.\n")
 }
 
-test "with the farm kept, the mirror-image move cures it" {
+test "a kept farm is cured by moving its neighbour, though another line is too high" {
   expect run_on(two_lines + "keep Farm\n") == 0
   summary = """
     Plan

@@ -1,11 +1,11 @@
 import ./helpers { circuit_of, one_span, road }
 
-fn plan_for(limits: Str, customers: [Str]) -> Plan {
+fn plan_with_no_moves(limits: Str, customers: [Str]) -> Plan {
   Plan(circuit_of(one_span(limits, "dawn dusk", customers)))
 }
 
 test "a move that helps is added, with the voltages after it" {
-  var plan = plan_for("216 253", ["farm end A 1 2.1 0", "barn end A 1 2.1 0"])
+  var plan = plan_with_no_moves("216 253", ["farm end A 1 2.1 0", "barn end A 1 2.1 0"])
   plan.add(Move { target: :service(1), to: :b })
   expect plan.stages.map(stage => stage.phases) == [[:a, :a], [:a, :b]]
   expect plan.stages[0].volts(0, 0) == 210.0
@@ -13,7 +13,8 @@ test "a move that helps is added, with the voltages after it" {
 }
 
 test "a move that helps at one time and pushes someone out at another is refused" {
-  var plan = plan_for("216 253", ["farm end A 1 3 0", "barn end A 1 1 1", "house end B 1 0 3"])
+  var plan =
+    plan_with_no_moves("216 253", ["farm end A 1 3 0", "barn end A 1 1 1", "house end B 1 0 3"])
   expect plan.add(Move { target: :service(1), to: :b }) fails :harms_a_customer
   expect plan.moves.is_empty()
   plan.add(Move { target: :service(1), to: :c })
@@ -22,13 +23,14 @@ test "a move that helps at one time and pushes someone out at another is refused
 test "a move is refused if the neutral's shift lifts a bystander too high" {
   // 4.2 kW on A lifts the lamp to 235.16 V.
   customers = ["farm end A 1 2 0", "barn end B 1 2.2 0", "lamp end C 1 0 0"]
-  var strict = plan_for("200 235", customers), loose = plan_for("200 240", customers)
+  var strict = plan_with_no_moves("200 235", customers)
+  var loose = plan_with_no_moves("200 240", customers)
   expect strict.add(Move { target: :service(1), to: :a }) fails :harms_a_customer
   loose.add(Move { target: :service(1), to: :a })
 }
 
 test "a swap is refused if its first half is unsafe, though its end is safe" {
-  var plan = plan_for("216 253", ["farm end A 1 3 3", "barn end B 1 3 3"])
+  var plan = plan_with_no_moves("216 253", ["farm end A 1 3 3", "barn end B 1 3 3"])
   expect Estimate(plan.circuit, [:b, :a]).excess(plan.circuit.feeder.limits) == 0.0
   expect plan.add(
     each(Move { target: :service(0), to: :b }, Move { target: :service(1), to: :a })
@@ -36,7 +38,7 @@ test "a swap is refused if its first half is unsafe, though its end is safe" {
 }
 
 test "a move that leaves the feeder unsolved is refused" {
-  var plan = plan_for("1 400", ["farm end A 1 7 0", "barn end B 1 7 0"])
+  var plan = plan_with_no_moves("1 400", ["farm end A 1 7 0", "barn end B 1 7 0"])
   expect plan.add(Move { target: :service(1), to: :a }) fails :unsolved
 }
 

@@ -5,7 +5,7 @@ import ./helpers {
 }
 
 // Each move is a customer's name, and the phase that they go to.
-fn plan_for(text: Str, moves: [(Str, Phase)]) -> Plan {
+fn plan_with_moves(text: Str, moves: [(Str, Phase)]) -> Plan {
   var plan = Plan(circuit_of(text))
   for (name, to) in moves {
     feeder = plan.circuit.feeder
@@ -30,14 +30,15 @@ fn two_spans(limits: Str, customers: [Str]) -> Text {
 
 test "a plan with no moves or one is left as it is" {
   moves: List<(Str, Phase)> = each([], [("Dairy", :b)])
-  plan = plan_for(road, moves)
+  plan = plan_with_moves(road, moves)
   expect arrange(plan).moves == plan.moves
 }
 
 test "a spur's move is at its take-off pole, and moves at one pole keep their order" {
   text = road.replace("216 253", "100 300") + "customer Hall p1 A 1 1 1\ncustomer Hut tx A 1 1 1"
   (first, second) = each(("Hall", "Dairy"), ("Dairy", "Hall"))
-  plan = plan_for(text, [("Quarry", :b), (first, :c), ("Tanaka", :a), (second, :c), ("Hut", :b)])
+  plan =
+    plan_with_moves(text, [("Quarry", :b), (first, :c), ("Tanaka", :a), (second, :c), ("Hut", :b)])
   expect names(arrange(plan)) == "Hut {first} {second} Quarry Tanaka"
 }
 
@@ -46,31 +47,31 @@ const needs_room: List<Str> = ["farm end A 1 2 0", "barn end A 1 2 1.2", "pump f
 
 test "a move stays ahead of a nearer one that would harm someone without it" {
   (limits, expected) = each(("216 253", "pump barn"), ("200 253", "barn pump"))
-  plan = plan_for(two_spans(limits, needs_room), [("pump", :c), ("barn", :b)])
+  plan = plan_with_moves(two_spans(limits, needs_room), [("pump", :c), ("barn", :b)])
   expect names(arrange(plan)) == expected
 }
 
-test "the moves around those two are still put in road order, if the drive is no longer" {
+test "the moves around two that can't be exchanged are put in road order, if the drive is no longer" {
   text = two_spans("216 253", needs_room + ["hut tx A 1 1 1"]) + """
     span far gate ABC w 0.01
     customer lamp gate A 1 0 0
     """
-  zigzag = plan_for(text, [("lamp", :c), ("pump", :c), ("hut", :b), ("barn", :b)])
+  zigzag = plan_with_moves(text, [("lamp", :c), ("pump", :c), ("hut", :b), ("barn", :b)])
   expect names(arrange(zigzag)) == "hut pump barn lamp"
 
   // That order is 2.06 km, and this one is only 2.04 km.
-  out_and_back = plan_for(text, [("lamp", :c), ("pump", :c), ("barn", :b), ("hut", :b)])
+  out_and_back = plan_with_moves(text, [("lamp", :c), ("pump", :c), ("barn", :b), ("hut", :b)])
   expect names(arrange(out_and_back)) == "pump lamp barn hut"
 }
 
 test "road order isn't used if one of its stages can't be solved" {
   text = two_spans("1 400", ["farm far A 1 7 0", "barn end B 1 7 0"])
-  plan = plan_for(text, [("farm", :c), ("barn", :a)])
-  expect plan_for(text, [("barn", :a)]) fails :unsolved
+  plan = plan_with_moves(text, [("farm", :c), ("barn", :a)])
+  expect plan_with_moves(text, [("barn", :a)]) fails :unsolved
   expect names(arrange(plan)) == "farm barn"
 }
 
-// The ticket's words, with no sorting: the moves at a pole, then all beyond each span in turn.
+// README.md's road order, with no sorting: the moves at a pole, then all beyond each span in turn.
 fn met_from(feeder: Feeder, pole: Size, moves: [Move]) -> List<Move> {
   var met = moves.filter(move => feeder.pole_of(move.target) == pole)
   for next, beyond in feeder.poles {
@@ -149,12 +150,18 @@ test "a plan keeps its moves, and leaves road order only where that's unsafe or 
   check_any_plan(drawn.text(), moves)
 }
 
-test "so does a plan with spurs" (drawn: DrawnRoad, moves: [DrawnMove; 20]) {
+test "a plan with spurs leaves road order only where that's unsafe or longer" (
+  drawn: DrawnRoad,
+  moves: [DrawnMove; 20],
+) {
   check_any_plan(drawn.text(), moves)
 }
 
 // The limits are tight and the road is straight, so moves often have to wait for a farther one.
-test "so does a plan on a crowded road" (customers: [DrawnCustomer; 7], moves: [DrawnMove; 30]) {
+test "a plan on a crowded road leaves road order only where that's unsafe or longer" (
+  customers: [DrawnCustomer; 7],
+  moves: [DrawnMove; 30],
+) {
   var text = "source p0 240\nlimits 226 246\ntimes milking\nwire w 0.25 0.27 0.32 0.28\n"
   for pole in 0..4 { text.add("span p{pole} p{pole + 1} ABC w 0.1\n") }
   for at, customer in customers {

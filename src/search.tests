@@ -3,28 +3,30 @@ import ./helpers {
   tempting_balance,
 }
 
-fn plan_for(limits: Str, customers: [Str]) -> Plan {
+fn find_one_span_plan(limits: Str, customers: [Str]) -> Plan {
   find_plan(circuit_of(one_span(limits, "dawn dusk", customers)), 4, 50)
 }
 
 fn final_score(plan: Plan) -> Score { score_of(plan.circuit, plan.stages[plan.moves.size]) }
 
 test "three equal loads on one phase are spread out in two moves" {
-  plan = plan_for("216 253", ["x end A 1 2 2", "y end A 1 2 2", "z end A 1 2 2"])
+  plan = find_one_span_plan("216 253", ["x end A 1 2 2", "y end A 1 2 2", "z end A 1 2 2"])
   expect plan.moves.size == 2 and final_score(plan).imbalance < 1e-6
 }
 
 test "a balanced feeder is left alone" {
-  expect plan_for("216 253", ["x end A 1 2 2", "y end B 1 2 2", "z end C 1 2 2"]).moves.is_empty()
+  expect find_one_span_plan("216 253", ["x end A 1 2 2", "y end B 1 2 2", "z end C 1 2 2"]).moves
+    .is_empty()
 }
 
 test "a move that gains almost nothing isn't proposed" {
-  expect plan_for("200 253", ["farm end A 1 3 3", "lamp end A 1 0.03 0.03"]).moves.is_empty()
+  expect find_one_span_plan("200 253", ["farm end A 1 3 3", "lamp end A 1 0.03 0.03"]).moves
+    .is_empty()
 }
 
 test "a small move is proposed if it brings the last customer inside the limits" {
   // Together they get 210 V, and the farm alone gets 210.03 V.
-  plan = plan_for("210.01 253", ["farm end A 1 4.195 0", "lamp end A 1 0.005 0"])
+  plan = find_one_span_plan("210.01 253", ["farm end A 1 4.195 0", "lamp end A 1 0.005 0"])
   expect plan.moves.size == 1 and final_score(plan).excess == 0.0
 }
 
@@ -37,17 +39,17 @@ const needs_a_swap: List<Text> = [
 ]
 
 test "a swap is found, though its first half makes the balance worse" {
-  plan = plan_for("180 260", needs_a_swap)
+  plan = find_one_span_plan("180 260", needs_a_swap)
   imbalances = plan.stages.map(stage => stage.imbalance(plan.circuit))
   expect plan.moves.size == 2 and imbalances[1] > imbalances[0] and imbalances[2] < 1e-6
 }
 
-test "that swap is given up if its first half would break the limits" {
-  expect plan_for("214 260", needs_a_swap).moves.is_empty()
+test "a swap is given up if its first half would break the limits" {
+  expect find_one_span_plan("214 260", needs_a_swap).moves.is_empty()
 }
 
 test "loads that peak at different times are put together" {
-  plan = plan_for("200 260", [
+  plan = find_one_span_plan("200 260", [
     "dairy1 end A 1 2 0",
     "dairy2 end A 1 2 0",
     "dairy3 end C 1 2 0",
@@ -164,7 +166,7 @@ test "a spur that uses up the cuts doesn't crowd out two services that do more" 
     == [:service(0), :service(1)]
 }
 
-test "nor does it crowd out the services of a plan that's longer than usual" {
+test "a spur doesn't crowd out the services of a plan that's longer than usual" {
   // The spur is the best first move, but six cuts do more if each goes to a house.
   houses = List.filled_by(9, at => "house{at} end A 1 0.3")
   spur = "span end track A w 0.01\ncustomer farm track A 1 0.4\ncustomer shed track A 1 0"
@@ -310,20 +312,14 @@ fn houses_with_dim_farm(houses: [DrawnHouse]) -> Circuit {
   }))
 }
 
-// The score after the moves, or none if some stage isn't safe.
-fn score_if_safe(circuit: Circuit, moves: [Move]) -> Score? {
-  var plan = Plan(circuit)
-  for move in moves {
-    plan.add(move) catch _ { return none }
-  }
+// NOTES.md's rule for what a move has to gain among up to 20 loads, given the starting excess or
+// imbalance. The search mustn't share it.
+fn a_moves_worth(start: F64) -> F64 { max(0.05 * start, 0.1) }
 
-  final_score(plan)
-}
-
-// NOTES.md's rule for up to 20 loads, where someone stays outside the limits.
+// This is for a feeder where someone stays outside the limits.
 fn is_worth_a_visit(start: Score, from: Score, to: Score) -> Bool {
-  from.excess - to.excess >= max(0.05 * start.excess, 0.1)
-    or from.imbalance - to.imbalance >= max(0.05 * start.imbalance, 0.1)
+  from.excess - to.excess >= a_moves_worth(start.excess)
+    or from.imbalance - to.imbalance >= a_moves_worth(start.imbalance)
 }
 
 test "whichever moves are left out of a plan, it's unsafe or costs too much" (
@@ -335,7 +331,7 @@ test "whichever moves are left out of a plan, it's unsafe or costs too much" (
 
   // A move is kept sooner than fall a move's worth of excess behind a plan with fewer allowed.
   fewer = List.filled_by(4, max_moves => final_score(find_plan(circuit, max_moves, 50)).excess)
-  ceiling = (fewer.min() else panic("there are four")) + max(0.05 * start.excess, 0.1)
+  ceiling = (fewer.min() else panic("there are four")) + a_moves_worth(start.excess)
 
   // Each bit of `kept` stands for a move.
   for kept in 0..(1 << plan.moves.size) - 1 {
@@ -344,7 +340,8 @@ test "whichever moves are left out of a plan, it's unsafe or costs too much" (
       if (kept >> at) & 1 == 1 { moves.push(move) }
     }
 
-    without = score_if_safe(circuit, moves) else continue
+    shorter = plan_if_safe(circuit, moves) else continue
+    without = final_score(shorter)
     expect is_worth_a_visit(start, without, final_score(plan)) or without.excess >= ceiling
   }
 }
@@ -443,7 +440,10 @@ test "no plan ends while one more move would bring a customer inside" (
   }
 }
 
-test "nor while a spur's move would" (drawn: DrawnRoad, options: DrawnOptions) {
+test "no plan with spurs ends while one more move would bring a customer inside" (
+  drawn: DrawnRoad,
+  options: DrawnOptions,
+) {
   check_no_cure_is_left(drawn.text(), 4, options)
   for moves in 1..=4 {
     check_no_cure_is_left(with_trouble_elsewhere(drawn.text()), moves, options)
@@ -507,7 +507,7 @@ test "a move that only prepares a cure has to gain as much as any other" {
   expect find_plan(circuit_of(with_trouble_elsewhere(text)), 4, 50).moves.is_empty()
 }
 
-test "allowing more moves costs less than the 0.35 V that a move has to gain" {
+test "allowing more moves costs less excess than the 0.35 V that a move has to gain" {
   circuit = circuit_of(tempting_balance)
   allowance = Allowance { may_move_spurs: true }
   two = final_score(find_plan(circuit, 2, 50, allowance))
@@ -515,7 +515,6 @@ test "allowing more moves costs less than the 0.35 V that a move has to gain" {
   expect final_score(find_plan(circuit, each(3..=7), 50, allowance)).excess < two.excess + 0.35
 }
 
-// NOTES.md's rule for up to 20 loads.
 fn check_more_moves_cost_little(text: Str, options: DrawnOptions) {
   circuit = circuit_of(text)
   var excesses = List<F64>()
@@ -526,7 +525,7 @@ fn check_more_moves_cost_little(text: Str, options: DrawnOptions) {
     }
 
     excess = final_score(plan).excess
-    for fewer in excesses { expect excess - fewer < max(0.05 * excesses[0], 0.1) }
+    for fewer in excesses { expect excess - fewer < a_moves_worth(excesses[0]) }
     excesses.push(excess)
   }
 }
@@ -539,7 +538,7 @@ test "no plan is a move's worth of excess behind one with fewer moves allowed" (
 }
 
 // Few drawn feeders offer one trade after another, so these are variations on one that does.
-test "nor where one trade for balance follows another" (
+test "trades for balance, one after another, cost less than a move's worth of excess in all" (
   changes: [Load; 14],
   options: DrawnOptions,
 ) {
@@ -569,7 +568,7 @@ test "a move that's otherwise spare is kept if the plan would fall too far behin
   expect plan.moves.size == 3 and lean.moves.size == 2 and lean.score.excess.is_near(3.21, 0.005)
 }
 
-test "a ring that gains nothing is dropped from a long plan too" {
+test "a ring that gains nothing is dropped from a long plan" {
   // Eight moves spread out twelve equal houses, and three more take one from each phase to the
   // next.
   houses = List.filled_by(12, at => "house{at} end A 1 0.3")
