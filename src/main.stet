@@ -4,6 +4,7 @@
 import cli
 import io
 import system
+import ./allowance { Allowance }
 import ./circuit { Circuit }
 import ./conversions { ConversionError }
 import ./estimate { Unsolved }
@@ -32,7 +33,7 @@ Options is cli.Cli {
 
 fn advise(options: Options) -> Text {
   feeder = feeder_file.parse(io.read_text(options.feeder.path()))
-  allowance = search.Allowance { may_move_spurs: options.spurs, max_cuts: options.cuts }
+  allowance = Allowance { may_move_spurs: options.spurs, max_cuts: options.cuts }
   plan = search.find_plan(Circuit(feeder), options.moves, options.width, allowance)
   report.write(if options.road_order { road_order.arrange(plan) } else { plan }, options.road_order)
 }

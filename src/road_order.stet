@@ -1,10 +1,10 @@
 // Lists a plan's moves in the order that the electrician drives to them, as far as that's safe. One
 // move may make room for another, so an order is only used if each of its stages passes the check.
 // Sorting just a part of the list can lengthen the drive, so that's checked too.
+import ./allowance { Allowance, moves_nobody_twice }
 import ./cuts { fewer_moves_cut_no_more }
 import ./feeder { Feeder, cuts_off }
 import ./plan { Move, Plan, first_refused, plan_if_safe }
-import ./search { Allowance, moves_nobody_twice }
 
 spec fn is_reordering(one: Plan, other: Plan) -> Bool {
   identical(one.circuit, other.circuit) and is_permutation(one.moves, other.moves)

@@ -1,27 +1,15 @@
 // A beam search for a short plan. It grows the most promising plans by one safe move at a time. A
 // plan that got worse can stay in the beam, which is how the first half of a swap survives.
 import parallel
+import ./allowance { Allowance, moves_nobody_twice }
 import ./circuit { Circuit }
-import ./cuts { a_move_adds_its_own, count_cuts, fewer_moves_cut_no_more, number_cut_off }
+import ./cuts { count_cuts, fewer_moves_cut_no_more }
 import ./estimate { Estimate, customers_outside }
-import ./feeder { Feeder, Phase, Target }
+import ./feeder { Feeder, Phase }
 import ./forecast { Forecast, UpperBounds }
 import ./plan { Move, Plan, phases_after, plan_if_safe, try_move }
 
 pub type Width = Int where it >= 1
-
-// What the electrician lets a plan do.
-pub data Allowance {
-  may_move_spurs: Bool = false,
-  max_cuts: Size? = none,  // the most customers that the whole plan may cut off
-}
-
-pub spec fn Allowance.permits(self, feeder: Feeder, moves: [Move]) -> Bool {
-  (@may_move_spurs or every move in moves { move.target is :service(_) }) and match @max_cuts {
-    some(most) => number_cut_off(feeder, moves, feeder.taps.size) <= most
-    none => true
-  }
-}
 
 // The share of the starting excess or imbalance that makes a move worth a visit.
 const worthwhile_share = 0.05
@@ -49,12 +37,6 @@ data Gain { excess: F64, imbalance: F64 }
 // `cures` is how many of the moves bring a customer inside the limits.
 type Draft { moves: List<Move>, score: Score, cures: Int }
   claim moves_nobody_twice(@moves)
-
-pub spec fn moves_nobody_twice(moves: [Move]) -> Bool {
-  every later in 0..moves.size {
-    every earlier in 0..later { moves[earlier].target != moves[later].target }
-  }
-}
 
 fn score_of(circuit: Circuit, estimate: Estimate) -> Score {
   proved require identical(estimate.circuit, circuit)
@@ -214,42 +196,6 @@ fn Draft.improves_on(self, best: Draft, needed: Gain) -> Bool {
     or (@score.outside <= best.score.outside
       and @score.pays_for(1, best.score, needed)
       and not best.score.pays_for(1, @score, needed))
-}
-
-// The services and spurs to try, in the order of their first customers.
-fn Allowance.targets(self, feeder: Feeder) -> List<Target> {
-  claim @may_move_spurs or every target in result { target is :service(_) }
-
-  targets = Set.of(List.filled_by(feeder.taps.size, tap => feeder.target_of(tap))).keys()
-  targets.filter(target => @may_move_spurs or target is :service(_))
-}
-
-// Every move that may follow those that were made. Nobody is moved twice.
-fn Allowance.next_moves(self, feeder: Feeder, made: [Move]) -> List<Move> {
-  claim every move in result {
-    every earlier in made { earlier.target != move.target }
-  }
-
-  claim if @permits(feeder, made) {
-    every move in result { @permits(feeder, made + [move]) }
-  }
-
-  used = count_cuts(feeder, made)
-  var moves = List<Move>()
-  for target in @targets(feeder) {
-    invariant if @permits(feeder, made) {
-      every move in moves { @permits(feeder, made + [move]) }
-    }
-
-    if made.any(move => move.target == target) { continue }
-    if @max_cuts is some(most) and used + feeder.taps_of(target).size > most { continue }
-    for to in Phase.all {
-      proof a_move_adds_its_own(feeder, made, Move { target, to }, feeder.taps.size)
-      moves.push(Move { target, to })
-    }
-  }
-
-  moves
 }
 
 // Every safe way to add a move to a draft.

@@ -1,3 +1,4 @@
+import ./feeder { Target }
 import ./helpers {
   Choice, DrawnFeeder, DrawnRoad, Load, circuit_of, is_surely_carried, one_span, sample_text,
   tempting_balance,
