@@ -4,18 +4,14 @@ import parallel
 import ./allowance { Allowance, moves_nobody_twice }
 import ./circuit { Circuit }
 import ./cuts { count_cuts, fewer_moves_cut_no_more }
+import ./draft { Draft, draft_of_plan, score_of }
 import ./estimate { Estimate, customers_outside }
 import ./feeder { Feeder, Phase }
 import ./forecast { Forecast, UpperBounds }
-import ./plan { Move, Plan, phases_after, plan_if_safe, try_move }
+import ./plan { Move, Plan, phases_after, plan_if_safe }
+import ./worth { Gain, earns_its_extra_moves, ends_better, gain_needed, gains_enough }
 
 pub type Width = Int where it >= 1
-
-// The share of the starting excess or imbalance that makes a move worth a visit.
-const worthwhile_share = 0.05
-
-// In volts or amps. It keeps a feeder that's nearly perfect from getting a plan.
-const smallest_gain = 0.1
 
 // Moves can be spare together though none is alone, as in a swap, or a ring through all three
 // phases.
@@ -27,78 +23,6 @@ const max_short_plan = 8
 
 // The most moves that a plan has, unless the electrician says otherwise.
 pub const usual_moves = 4
-
-// Lower is better, and the excess over the voltage limits comes first. The number of customers
-// outside them only decides whether a visit is worth making.
-data Score { excess: F64, imbalance: F64, outside: Size }
-
-data Gain { excess: F64, imbalance: F64 }
-
-// `cures` is how many of the moves bring a customer inside the limits.
-type Draft { moves: List<Move>, score: Score, cures: Int }
-  claim moves_nobody_twice(@moves)
-
-fn score_of(circuit: Circuit, estimate: Estimate) -> Score {
-  proved require identical(estimate.circuit, circuit)
-
-  Score {
-    excess: estimate.excess(circuit.feeder.limits),
-    imbalance: estimate.imbalance(circuit),
-    outside: customers_outside(circuit.feeder, estimate).size,
-  }
-}
-
-fn draft_of_plan(plan: Plan) -> Draft {
-  proved require moves_nobody_twice(plan.moves)
-  claim result.moves == plan.moves
-
-  scores = plan.stages.map(stage => score_of(plan.circuit, stage))
-  var cures = 0
-  for at in 0..plan.moves.size { cures += Int(scores[at + 1].outside < scores[at].outside) }
-  Draft { moves: plan.moves, score: scores[plan.moves.size], cures }
-}
-
-fn Draft.rank(self) -> (F64, F64) { (@score.excess, @score.imbalance) }
-
-fn Draft.estimate(self, circuit: Circuit) -> Estimate {
-  Estimate(circuit, phases_after(circuit, @moves)) catch _ {
-    panic("a draft has been solved before")
-  }
-}
-
-// What each move has to gain. Among many customers no one move can do much, so there it's enough to
-// gain an average customer's share.
-fn gain_needed(circuit: Circuit, start: Score) -> Gain {
-  share = min(worthwhile_share, 1.0 / F64(circuit.feeder.taps.size))
-  Gain {
-    excess: max(start.excess * share, smallest_gain),
-    imbalance: max(start.imbalance * share, smallest_gain),
-  }
-}
-
-// Whether getting from `other` to this score pays for that many visits.
-fn Score.pays_for(self, visits: Int, other: Score, needed: Gain) -> Bool {
-  volts_gained = other.excess - @excess
-  amps_gained = other.imbalance - @imbalance
-  brings_everyone_inside = @excess == 0.0 and volts_gained > 0.0
-
-  brings_everyone_inside
-    or volts_gained >= needed.excess * F64(visits)
-    or amps_gained >= needed.imbalance * F64(visits)
-}
-
-// Whether this draft gains enough over a shorter one to pay for its extra moves. A cure pays for
-// its own visit, unless the shorter draft has as many customers inside without it.
-fn Draft.is_worth_more_than(self, shorter: Draft, needed: Gain) -> Bool {
-  extra_cures = if @score.outside < shorter.score.outside {
-    max(@cures - shorter.cures, 0)
-  } else {
-    0
-  }
-
-  @score.excess <= shorter.score.excess
-    and @score.pays_for(@moves.size - shorter.moves.size - extra_cures, shorter.score, needed)
-}
 
 // Every way to choose `count` of the positions from `first` up to `end`.
 fn choices(count: Size, first: Size, end: Size) -> List<List<Size>> {
@@ -131,38 +55,38 @@ fn leaving_out(moves: [Move], left_out: [Size]) -> List<Move> {
 
 // The best safe draft that leaves out some moves that aren't worth their visits, if there is one.
 // Its excess has to be under the ceiling.
-fn Draft.shortened(self, circuit: Circuit, needed: Gain, ceiling: F64) -> Draft? {
-  claim if result is some(draft) { draft.moves.size < @moves.size }
-  claim if result is some(draft) {
-    every move in draft.moves { @moves.has(move) }
+fn shortened(draft: Draft, circuit: Circuit, needed: Gain, ceiling: F64) -> Draft? {
+  claim if result is some(shorter) { shorter.moves.size < draft.moves.size }
+  claim if result is some(shorter) {
+    every move in shorter.moves { draft.moves.has(move) }
   }
 
-  whole = @estimate(circuit)
+  whole = draft.estimate(circuit)
   still_outside = Set.of(customers_outside(circuit.feeder, whole))
-  forecast = @forecast(circuit, whole, needed, ceiling)
+  forecast = forecast_for(draft, circuit, whole, needed, ceiling)
   for count in 1..=max_left_out {
-    drafts: List<Draft?> = parallel.map(choices(count, 0, @moves.size), left_out => {
+    drafts: List<Draft?> = parallel.map(choices(count, 0, draft.moves.size), left_out => {
       if forecast is some(guess) and not guess.might_do_without(left_out) { return none }
-      moves = leaving_out(@moves, left_out)
+      moves = leaving_out(draft.moves, left_out)
       after = Estimate(circuit, phases_after(circuit, moves)) catch _unsolved { return none }
 
       // One customer's cure isn't spare even if someone else would be inside without it.
       if not still_outside.has_all(Set.of(customers_outside(circuit.feeder, after))) { return none }
       score = score_of(circuit, after)
-      if score.excess >= ceiling or @score.pays_for(1, score, needed) { return none }
+      if score.excess >= ceiling or gains_enough(score, draft.score, needed) { return none }
 
       draft_of_plan(try plan_if_safe(circuit, moves))
     })
 
-    if drafts.filter_map(draft => draft).min_by(draft => draft.rank()) is some(best) { return best }
+    if drafts.filter_map(lean => lean).min_by(lean => lean.rank()) is some(best) { return best }
   }
 
   none
 }
 
 // With none, every way of leaving moves out has to be estimated.
-fn Draft.forecast(
-  self,
+fn forecast_for(
+  draft: Draft,
   circuit: Circuit,
   whole: Estimate,
   needed: Gain,
@@ -170,84 +94,53 @@ fn Draft.forecast(
 ) -> Forecast? {
   proved require identical(whole.circuit, circuit)
 
-  if @moves.size <= max_short_plan { return none }
+  if draft.moves.size <= max_short_plan { return none }
   bounds = UpperBounds {
-    excess: min(@score.excess + needed.excess, ceiling),
-    imbalance: @score.imbalance + needed.imbalance,
+    excess: min(draft.score.excess + needed.excess, ceiling),
+    imbalance: draft.score.imbalance + needed.imbalance,
   }
 
-  Forecast(circuit, @moves, whole, bounds) catch _unsolved { return none }
+  Forecast(circuit, draft.moves, whole, bounds) catch _unsolved { return none }
 }
 
 // The best draft of its length may owe its place to a sliver of excess, from a move that does
 // nothing else.
-fn Draft.without_spare_moves(self, circuit: Circuit, needed: Gain, ceiling: F64) -> Draft {
-  claim result.moves.size <= @moves.size
-  claim every move in result.moves { @moves.has(move) }
+fn without_spare_moves(draft: Draft, circuit: Circuit, needed: Gain, ceiling: F64) -> Draft {
+  claim result.moves.size <= draft.moves.size
+  claim every move in result.moves { draft.moves.has(move) }
 
-  shorter = @shortened(circuit, needed, ceiling) else return self
-  shorter.without_spare_moves(circuit, needed, ceiling)
-}
-
-// A draft that has lost its spare moves may rank below the best so far. It's still better if it's
-// only a sliver behind on excess, a visit's worth ahead on balance, and leaves no more outside.
-fn Draft.improves_on(self, best: Draft, needed: Gain) -> Bool {
-  @rank() < best.rank()
-    or (@score.outside <= best.score.outside
-      and @score.pays_for(1, best.score, needed)
-      and not best.score.pays_for(1, @score, needed))
-}
-
-// Every safe way to add a move to a draft.
-fn Draft.extensions(self, circuit: Circuit, allowance: Allowance) -> List<Draft> {
-  claim every draft in result { draft.moves.size == @moves.size + 1 }
-  claim if allowance.permits(circuit.feeder, @moves) {
-    every draft in result { allowance.permits(circuit.feeder, draft.moves) }
-  }
-
-  before = @estimate(circuit)
-  moves = allowance.next_moves(circuit.feeder, @moves)
-  drafts = parallel.map(moves, move => @extended(circuit, before, move))
-  drafts.filter_map(draft => draft)
-}
-
-fn Draft.extended(self, circuit: Circuit, before: Estimate, move: Move) -> Draft? {
-  proved require every made in @moves { made.target != move.target }
-  claim if result is some(draft) { draft.moves == @moves + [move] }
-
-  after = try_move(circuit, before, move) catch _refusal { return none }
-  score = score_of(circuit, after)
-  Draft { moves: @moves + [move], score, cures: @cures + Int(score.outside < @score.outside) }
+  shorter = shortened(draft, circuit, needed, ceiling) else return draft
+  without_spare_moves(shorter, circuit, needed, ceiling)
 }
 
 // Adds moves that bring customers inside the limits, for as long as there's one that's allowed. The
 // beam can't be relied on for those, since it may not hold this draft. Each round leaves fewer
 // customers outside, so this ends.
-fn Draft.with_cures(
-  self,
+fn with_cures(
+  draft: Draft,
   circuit: Circuit,
   allowance: Allowance,
   max_moves: Size,
   needed: Gain,
   ceiling: F64,
 ) -> Draft {
-  claim if @moves.size <= max_moves { result.moves.size <= max_moves }
-  claim if allowance.permits(circuit.feeder, @moves) {
+  claim if draft.moves.size <= max_moves { result.moves.size <= max_moves }
+  claim if allowance.permits(circuit.feeder, draft.moves) {
     allowance.permits(circuit.feeder, result.moves)
   }
 
-  if @moves.size >= max_moves or @score.outside == 0 { return self }
-  cures = @extensions(circuit, allowance).filter(draft => draft.cures > @cures)
-  cured = cures.min_by(draft => draft.rank()) else return self
-  lean = cured.without_spare_moves(circuit, needed, ceiling)
+  if draft.moves.size >= max_moves or draft.score.outside == 0 { return draft }
+  cures = draft.extensions(circuit, allowance).filter(longer => longer.cures > draft.cures)
+  cured = cures.min_by(longer => longer.rank()) else return draft
+  lean = without_spare_moves(cured, circuit, needed, ceiling)
   proof fewer_moves_cut_no_more(circuit.feeder, lean.moves, cured.moves, circuit.feeder.taps.size)
-  lean.with_cures(circuit, allowance, max_moves, needed, ceiling)
+  with_cures(lean, circuit, allowance, max_moves, needed, ceiling)
 }
 
 // How many more customers a draft may cut off, up to the most that its next moves could use.
-fn Draft.cuts_left(self, feeder: Feeder, allowance: Allowance, usable: Int) -> Int {
+fn cuts_left(draft: Draft, feeder: Feeder, allowance: Allowance, usable: Int) -> Int {
   most = allowance.max_cuts else return usable
-  min(most - count_cuts(feeder, @moves), usable)
+  min(most - count_cuts(feeder, draft.moves), usable)
 }
 
 // A draft is kept unless `width` better ones have as many cuts left. Otherwise large spurs would
@@ -290,21 +183,17 @@ fn best_distinct(
 
 // `max_moves` must only decide where the search stops. Then it passes through the plan for each
 // smaller number, and can measure its own against them.
-fn propose(
-  circuit: Circuit,
-  start: Score,
-  max_moves: Size,
-  width: Width,
-  allowance: Allowance,
-) -> List<Move> {
+fn propose(unmoved: Plan, max_moves: Size, width: Width, allowance: Allowance) -> List<Move> {
+  proved require unmoved.moves.is_empty()
   claim result.size <= max_moves and moves_nobody_twice(result)
-  claim allowance.permits(circuit.feeder, result)
+  claim allowance.permits(unmoved.circuit.feeder, result)
 
-  needed = gain_needed(circuit, start)
+  circuit = unmoved.circuit
+  var best = draft_of_plan(unmoved)
+  needed = gain_needed(circuit, best.score)
   feeder = circuit.feeder
   targets = allowance.targets(feeder)
   largest_cut = targets.map(target => feeder.taps_of(target).size).max() else return []
-  var best = Draft { moves: [], score: start, cures: 0 }
   var beam: List<Draft> = [best]
   var ceiling = F64.infinity()
   for length in 0..min(max_moves, targets.size) {
@@ -321,16 +210,16 @@ fn propose(
     for draft in ranked {
       invariant allowance.permits(feeder, best.moves)
 
-      if not draft.is_worth_more_than(best, needed) { continue }
-      lean = draft.without_spare_moves(circuit, needed, ceiling)
+      if not earns_its_extra_moves(draft, best, needed) { continue }
+      lean = without_spare_moves(draft, circuit, needed, ceiling)
       proof fewer_moves_cut_no_more(feeder, lean.moves, draft.moves, feeder.taps.size)
-      if lean.improves_on(best, needed) { best = lean }
+      if ends_better(lean, best, needed) { best = lean }
       if best.moves.size > length { break }
     }
 
     // A plan that had room for a cure last time, and hasn't changed, still has none.
     if best.moves != earlier or earlier.size == length {
-      best = best.with_cures(circuit, allowance, length + 1, needed, ceiling)
+      best = with_cures(best, circuit, allowance, length + 1, needed, ceiling)
     }
 
     // Cuts left count as far as could follow a usual plan's first move. They count in full only for
@@ -338,7 +227,7 @@ fn propose(
     usable = min(usual_moves - 1, targets.size - length - 1) * largest_cut
     usable_soon = max(usual_moves - length - 1, 1) * largest_cut
     beam = best_distinct(circuit, ranked, width, usable_soon, draft => {
-      draft.cuts_left(feeder, allowance, usable)
+      cuts_left(draft, feeder, allowance, usable)
     })
   }
 
@@ -360,8 +249,7 @@ pub fn find_plan(
   claim if succeeds { allowance.permits(result.circuit.feeder, result.moves) }
 
   var plan = Plan(circuit)
-  start = score_of(plan.circuit, plan.stages[0])
-  moves = propose(plan.circuit, start, max_moves, width, allowance)
+  moves = propose(plan, max_moves, width, allowance)
   for at, move in moves {
     invariant plan.moves == moves[..at]
 

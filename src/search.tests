@@ -1,3 +1,4 @@
+import ./draft { Score }
 import ./feeder { Target }
 import ./helpers {
   Choice, DrawnFeeder, DrawnRoad, Load, circuit_of, is_surely_carried, one_span, sample_text,
@@ -117,14 +118,17 @@ fn compare_with_every_plan(circuit: Circuit, allowance: Allowance) {
   // A move isn't spare if the plan would be a move's worth behind that for one move without it.
   ceiling = final_score(find_plan(circuit, 1, 50, allowance)).excess + needed.excess
   others = all_drafts(Plan(circuit), 2, allowance)
-    .filter(other => other.shortened(circuit, needed, ceiling) is none)
+    .filter(other => shortened(other, circuit, needed, ceiling) is none)
   for other in others {
-    if other.moves.size > found.moves.size { expect not other.is_worth_more_than(found, needed) }
+    if other.moves.size > found.moves.size {
+      expect not earns_its_extra_moves(other, found, needed)
+    }
   }
 
   // Of the rest, one with two moves counts only if it's worth more than the best with fewer.
   short = best_of(others.filter(other => other.moves.size < 2))
-  rivals = others.filter(other => other.moves.size < 2 or other.is_worth_more_than(short, needed))
+  rivals =
+    others.filter(other => other.moves.size < 2 or earns_its_extra_moves(other, short, needed))
   rival = best_of(rivals.filter(other => other.moves.size <= found.moves.size))
 
   // That plan is passed over only for a sliver of excess, and a real gain in balance or a cure.
@@ -238,48 +242,6 @@ test "a lopsided feeder gets a plan even if each of its customers is small" {
   expect plan.moves.size == 2
 }
 
-fn draft_of(move_count: Size, excess: F64, imbalance: F64) -> Draft {
-  Draft {
-    moves: List.filled_by(move_count, tap => Move { target: :service(tap), to: :b }),
-    score: Score { excess, imbalance, outside: Int(excess > 0.0) },
-    cures: Int(excess == 0.0),
-  }
-}
-
-// The comparison with every plan takes the search's own word for what a move is worth. These two
-// tests take NOTES.md's.
-test "a move has to gain 5%, or one load's share, and at least a tenth" {
-  // Each mill counts as three loads.
-  (mills, start, expected) =
-    each((1, 100.0, 5.0), (6, 100.0, 5.0), (7, 210.0, 10.0), (1, 1.0, 0.1), (1, 0.0, 0.1))
-  lines = List.filled_by(mills, number => "mill{number} end ABC 1 1")
-  circuit = circuit_of(one_span("216 253", "noon", lines.map(line => line[..])))
-  expect gain_needed(circuit, Score { excess: start, imbalance: 7.0, outside: 1 }).excess
-    .is_near(expected, 1e-12)
-  expect gain_needed(circuit, Score { excess: 7.0, imbalance: start, outside: 1 }).imbalance
-    .is_near(expected, 1e-12)
-}
-
-// Against one move that leaves 10 V and 20 A, where each further move has to gain 1 V or 2 A.
-fn is_chosen(move_count: Size, excess: F64, imbalance: F64) -> Bool {
-  needed = Gain { excess: 1.0, imbalance: 2.0 }
-  draft_of(move_count, excess, imbalance).is_worth_more_than(draft_of(1, 10.0, 20.0), needed)
-}
-
-test is_chosen {
-  2, 9.0, 99.0  => true
-  2, 9.1, 20.0  => false
-  3, 8.0, 20.0  => true
-  3, 8.1, 20.0  => false
-  2, 10.0, 18.0 => true
-  2, 10.0, 18.1 => false
-  3, 10.0, 16.0 => true
-  3, 10.0, 16.1 => false
-  2, 10.1, 0.0  => false
-  99, 0.0, 99.0 => true
-  99, 0.1, 20.0 => false
-}
-
 // No plan can bring the farm inside the limits, but any load that leaves phase A at dawn helps it a
 // little.
 fn with_dim_farm(customers: [Text]) -> Circuit {
@@ -373,7 +335,8 @@ test "a move that gains little is kept if the next one isn't safe without it" {
   circuit = circuit_of(one_span("216 253", "dawn dusk", customers) + lane)
   moves = [Move { target: :service(2), to: :c }, Move { target: :service(1), to: :b }]
   draft = draft_of_plan(plan_if_safe(circuit, moves) else panic("that order is safe"))
-  expect draft.without_spare_moves(
+  expect without_spare_moves(
+    draft,
     circuit,
     Gain { excess: 5.0, imbalance: 99.0 },
     F64.infinity(),
@@ -385,7 +348,8 @@ test "a swap or a ring that gains nothing is dropped, though no part of it could
   phases: List<Phase> = each([:b, :a], [:b, :c, :a])
   moves = List.filled_by(phases.size, tap => Move { target: :service(tap), to: phases[tap] })
   draft = draft_of_plan(plan_if_safe(circuit, moves) else panic("the limits are wide"))
-  expect draft.without_spare_moves(
+  expect without_spare_moves(
+    draft,
     circuit,
     Gain { excess: 0.1, imbalance: 0.1 },
     F64.infinity(),
@@ -565,7 +529,7 @@ test "a move that's otherwise spare is kept if the plan would fall too far behin
   circuit = circuit_of(tempting_balance)
   plan = find_plan(circuit, 3, 50, Allowance { may_move_spurs: true })
   needed = gain_needed(circuit, score_of(circuit, plan.stages[0]))
-  lean = draft_of_plan(plan).without_spare_moves(circuit, needed, F64.infinity())
+  lean = without_spare_moves(draft_of_plan(plan), circuit, needed, F64.infinity())
   expect plan.moves.size == 3 and lean.moves.size == 2 and lean.score.excess.is_near(3.21, 0.005)
 }
 
@@ -579,5 +543,5 @@ test "a ring that gains nothing is dropped from a long plan" {
   spare = List.filled_by(3, at => Move { target: :service(12 + at), to: Phase.all[(at + 1) % 3] })
   draft = draft_of_plan(plan_if_safe(circuit, useful + spare) else panic("the limits are wide"))
   needed = Gain { excess: 0.1, imbalance: 0.1 }
-  expect draft.without_spare_moves(circuit, needed, F64.infinity()).moves == useful
+  expect without_spare_moves(draft, circuit, needed, F64.infinity()).moves == useful
 }
