@@ -2,6 +2,7 @@
 // plan that got worse can stay in the beam, which is how the first half of a swap survives.
 import ./allowance { Allowance, moves_nobody_twice }
 import ./circuit { Circuit }
+import ./cures { CureFinder }
 import ./cuts { count_cuts, fewer_moves_cut_no_more }
 import ./draft { Draft, draft_of_plan }
 import ./feeder { Feeder, Phase }
@@ -13,24 +14,6 @@ pub type Width = Int where it >= 1
 
 // The most moves that a plan has, unless the electrician says otherwise.
 pub const usual_moves = 4
-
-// Adds moves that bring customers inside the limits, for as long as there's one that's allowed. The
-// beam can't be relied on for those, since it may not hold this draft. Each round leaves fewer
-// customers outside, so this ends.
-fn with_cures(draft: Draft, allowance: Allowance, max_moves: Size, pruner: Pruner) -> Draft {
-  claim if draft.moves.size <= max_moves { result.moves.size <= max_moves }
-  claim if allowance.permits(pruner.circuit.feeder, draft.moves) {
-    allowance.permits(pruner.circuit.feeder, result.moves)
-  }
-
-  circuit = pruner.circuit
-  if draft.moves.size >= max_moves or draft.score.outside == 0 { return draft }
-  cures = draft.extensions(circuit, allowance).filter(longer => longer.cures > draft.cures)
-  cured = cures.min_by(longer => longer.rank()) else return draft
-  lean = pruner.without_spare_moves(cured)
-  proof fewer_moves_cut_no_more(circuit.feeder, lean.moves, cured.moves, circuit.feeder.taps.size)
-  with_cures(lean, allowance, max_moves, pruner)
-}
 
 // How many more customers a draft may cut off, up to the most that its next moves could use.
 fn cuts_left(draft: Draft, feeder: Feeder, allowance: Allowance, usable: Int) -> Int {
@@ -90,6 +73,7 @@ fn propose(unmoved: Plan, max_moves: Size, width: Width, allowance: Allowance) -
   targets = allowance.targets(feeder)
   largest_cut = targets.map(target => feeder.taps_of(target).size).max() else return []
   var beam: List<Draft> = [best]
+  var cure_finder = CureFinder(allowance)
   var pruner = Pruner { circuit, needed }
   for length in 0..min(max_moves, targets.size) {
     invariant best.moves.size <= length and every draft in beam { draft.moves.size == length }
@@ -101,7 +85,6 @@ fn propose(unmoved: Plan, max_moves: Size, width: Width, allowance: Allowance) -
 
     var ranked = beam.flat_map(draft => draft.extensions(circuit, allowance))
     ranked.sort_by(draft => draft.rank())
-    earlier = copy best.moves
     for draft in ranked {
       invariant allowance.permits(feeder, best.moves)
 
@@ -112,10 +95,7 @@ fn propose(unmoved: Plan, max_moves: Size, width: Width, allowance: Allowance) -
       if best.moves.size > length { break }
     }
 
-    // A plan that had room for a cure last time, and hasn't changed, still has none.
-    if best.moves != earlier or earlier.size == length {
-      best = with_cures(best, allowance, length + 1, pruner)
-    }
+    best = cure_finder.with_cures(best, length + 1, pruner)
 
     // Cuts left count as far as could follow a usual plan's first move. They count in full only for
     // the rest of a usual plan, or else for one more move.
