@@ -16,6 +16,13 @@ pub spec fn Allowance.permits(self, feeder: Feeder, moves: [Move]) -> Bool {
   }
 }
 
+// Any allowance that permits the other moves permits these too.
+pub spec fn is_allowed_wherever(feeder: Feeder, moves: [Move], other: [Move]) -> Bool {
+  every allowance: Allowance {
+    if allowance.permits(feeder, other) { allowance.permits(feeder, moves) }
+  }
+}
+
 pub spec fn moves_nobody_twice(moves: [Move]) -> Bool {
   every later in 0..moves.size {
     every earlier in 0..later { moves[earlier].target != moves[later].target }

@@ -1,7 +1,6 @@
 // Adds the moves that bring customers inside the limits. The beam can't be relied on for those,
 // since it may not hold the draft that was chosen.
 import ./allowance { Allowance }
-import ./cuts { fewer_moves_cut_no_more }
 import ./draft { Draft }
 import ./plan { Move }
 import ./spare_moves { Pruner }
@@ -31,7 +30,5 @@ pub fn CureFinder.with_cures(edit self, draft: Draft, max_moves: Size, pruner: P
     return draft
   }
 
-  lean = pruner.without_spare_moves(cured)
-  proof fewer_moves_cut_no_more(feeder, lean.moves, cured.moves, feeder.taps.size)
-  @with_cures(lean, max_moves, pruner)
+  @with_cures(pruner.without_spare_moves(cured), max_moves, pruner)
 }

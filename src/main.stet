@@ -5,6 +5,7 @@ import cli
 import io
 import system
 import ./allowance { Allowance }
+import ./beam
 import ./circuit { Circuit }
 import ./conversions { ConversionError }
 import ./estimate { Unsolved }
@@ -20,11 +21,11 @@ claim never uses Cmath except [conversions.to_rectangular, conversions.to_polar]
 // Suggests the few service changes that would best balance a three-phase feeder.
 data Options {
   feeder: cli.File,
-  moves: Size = search.usual_moves,  // the most moves that a plan may have
-  spurs: Bool,                       // let a plan move whole single-phase spurs
-  cuts: Size?,                       // the most customers that a plan may cut off
-  width: search.Width = 50,          // how many plans of each length to build on; fewer is faster
-  road_order: Bool,                  // list the moves in order along the road, wherever that's safe
+  moves: Size = beam.usual_moves,  // the most moves that a plan may have
+  spurs: Bool,                     // let a plan move whole single-phase spurs
+  cuts: Size?,                     // the most customers that a plan may cut off
+  width: beam.Width = 50,          // how many plans of each length to build on; fewer is faster
+  road_order: Bool,                // list the moves in order along the road, wherever that's safe
 }
 
 Options is cli.Cli {

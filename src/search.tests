@@ -1,14 +1,17 @@
-import ./draft { Score, score_of }
+// The search as a whole. Its beam, its cures and its spare moves are tested beside their modules.
+import ./draft { score_of }
+import ./estimate
 import ./helpers {
   Choice, DrawnFeeder, DrawnRoad, Load, circuit_of, is_surely_carried, one_span, sample_text,
   tempting_balance,
 }
 import ./search_helpers { DrawnOptions, a_moves_worth, all_drafts, count_moved, final_score }
-import ./estimate
 
 fn find_one_span_plan(limits: Str, customers: [Str]) -> Plan {
   find_plan(circuit_of(one_span(limits, "dawn dusk", customers)), 4, 50)
 }
+
+// ---- Finding the balance ----
 
 test "three equal loads on one phase are spread out in two moves" {
   plan = find_one_span_plan("216 253", ["x end A 1 2 2", "y end A 1 2 2", "z end A 1 2 2"])
@@ -20,15 +23,21 @@ test "a balanced feeder is left alone" {
     .is_empty()
 }
 
-test "a move that gains almost nothing isn't proposed" {
-  expect find_one_span_plan("200 253", ["farm end A 1 3 3", "lamp end A 1 0.03 0.03"]).moves
-    .is_empty()
+test "loads that peak at different times are put together" {
+  plan = find_one_span_plan("200 260", [
+    "dairy1 end A 1 2 0",
+    "dairy2 end A 1 2 0",
+    "dairy3 end C 1 2 0",
+    "home1 end B 1 0 2",
+    "home2 end B 1 0 2",
+    "home3 end C 1 0 2",
+  ])
+  expect plan.moves.size == 2 and final_score(plan).imbalance < 1e-6
 }
 
-test "a small move is proposed if it brings the last customer inside the limits" {
-  // Together they get 210 V, and the farm alone gets 210.03 V.
-  plan = find_one_span_plan("210.01 253", ["farm end A 1 4.195 0", "lamp end A 1 0.005 0"])
-  expect plan.moves.size == 1 and final_score(plan).excess == 0.0
+test "the sample's customers are all brought inside the limits" {
+  plan = find_plan(circuit_of(sample_text()), 4, 50)
+  expect plan.stages[0].excess(plan.circuit.feeder.limits) > 0.0 and final_score(plan).excess == 0.0
 }
 
 const needs_a_swap: List<Text> = [
@@ -49,22 +58,77 @@ test "a swap is given up if its first half would break the limits" {
   expect find_one_span_plan("214 260", needs_a_swap).moves.is_empty()
 }
 
-test "loads that peak at different times are put together" {
-  plan = find_one_span_plan("200 260", [
-    "dairy1 end A 1 2 0",
-    "dairy2 end A 1 2 0",
-    "dairy3 end C 1 2 0",
-    "home1 end B 1 0 2",
-    "home2 end B 1 0 2",
-    "home3 end C 1 0 2",
-  ])
-  expect plan.moves.size == 2 and final_score(plan).imbalance < 1e-6
+test "half of a swap isn't suggested when only one cut is allowed" {
+  circuit = circuit_of(one_span("180 260", "dawn dusk", needs_a_swap))
+  expect find_plan(circuit, 4, 50, Allowance { max_cuts: 1 }).moves.is_empty()
+  expect find_plan(circuit, 4, 50, Allowance { max_cuts: 2 }).moves.size == 2
 }
 
-test "the sample's customers are all brought inside the limits" {
-  plan = find_plan(circuit_of(sample_text()), 4, 50)
-  expect plan.stages[0].excess(plan.circuit.feeder.limits) > 0.0 and final_score(plan).excess == 0.0
+// ---- Which moves are worth a visit ----
+
+test "a move that gains almost nothing isn't proposed" {
+  expect find_one_span_plan("200 253", ["farm end A 1 3 3", "lamp end A 1 0.03 0.03"]).moves
+    .is_empty()
 }
+
+test "a small move is proposed if it brings the last customer inside the limits" {
+  // Together they get 210 V, and the farm alone gets 210.03 V.
+  plan = find_one_span_plan("210.01 253", ["farm end A 1 4.195 0", "lamp end A 1 0.005 0"])
+  expect plan.moves.size == 1 and final_score(plan).excess == 0.0
+}
+
+test "a lopsided feeder gets a plan even if each of its customers is small" {
+  customers = List.filled_by(60, number => "house{number} end A 1 0.1 0.1")
+  plan =
+    find_plan(circuit_of(one_span("180 260", "dawn dusk", customers.map(line => line[..]))), 2, 5)
+  expect plan.moves.size == 2
+}
+
+test "a spur isn't moved for a small gain, or for balance at the source's own pole" {
+  (take_off, kilowatts) = each(("end", 0.03), ("tx", 3.0))
+  spur = "span {take_off} track A w 0.1\ncustomer barn track A 1 {kilowatts}"
+  circuit = circuit_of(one_span("200 253", "noon", ["farm end A 1 3"]) + spur)
+  expect find_plan(circuit, 4, 50, Allowance { may_move_spurs: true }).moves.is_empty()
+}
+
+test "two moves that leave the least excess are passed over if the second visit isn't paid for" {
+  // The shed to C and the farm to B would leave 0.09 V less, but gain too little over one move.
+  circuit = circuit_of("""
+    source tx 230
+    limits 228 232
+    times day night
+    wire w 0.3 0.25 0.4 0.3
+    span tx road ABC w 0.02
+    span road end ABC w 0.14
+    span road lane AC w 0.02
+    customer barn end A 0.9 3 1
+    customer house lane A 0.9 1 0
+    customer mill road A 0.9 4 0
+    customer shed end B 0.9 0 0
+    customer farm end A 0.9 6 1
+    """)
+  expect find_plan(circuit, 2, 50).moves
+    == [Move { target: :service(4), to: :c }, Move { target: :service(0), to: :b }]
+}
+
+test "what's left of a longer plan may give up a sliver of excess for a better balance" {
+  // On A the barn would leave 0.4 V less excess, and 2.1 A more imbalance. A move needs 0.8 V or
+  // 2.07 A, and moving the farm to A as well would gain neither.
+  circuit = circuit_of("""
+    source tx 230
+    limits 226 234
+    times day night
+    wire w 0.3 0.25 0.4 0.3
+    span tx end ABC w 0.22
+    span tx lane BC w 0.04
+    customer roof end C 0.9 -1 0
+    customer barn end B 0.9 4 0
+    customer farm end B 0.9 8 0
+    """)
+  expect find_plan(circuit, 2, 50).moves == [Move { target: :service(1), to: :c }]
+}
+
+// ---- Against trying every plan ----
 
 fn best_of(drafts: [Draft]) -> Draft {
   drafts.min_by(draft => draft.rank()) else panic("there's always the plan with no moves")
@@ -122,92 +186,7 @@ test "no plan within the cuts allowed is worth more than the one that's found" (
   compare_with_every_plan(circuit_of(drawn.text()), Allowance { may_move_spurs: true, max_cuts })
 }
 
-test "half of a swap isn't suggested when only one cut is allowed" {
-  circuit = circuit_of(one_span("180 260", "dawn dusk", needs_a_swap))
-  expect find_plan(circuit, 4, 50, Allowance { max_cuts: 1 }).moves.is_empty()
-  expect find_plan(circuit, 4, 50, Allowance { max_cuts: 2 }).moves.size == 2
-}
-
-test "a spur that uses up the cuts doesn't crowd out two services that do more" {
-  customers = ["x end A 1 2", "y end A 1 2"]
-  spur = "span end track A w 0.01\ncustomer farm track A 1 2.5\ncustomer shed track A 1 0"
-  circuit = circuit_of(one_span("180 260", "noon", customers) + spur)
-  allowance = Allowance { may_move_spurs: true, max_cuts: 2 }
-  expect find_plan(circuit, 1, 1, allowance).moves.map(move => move.target) == [:spur(2)]
-  expect find_plan(circuit, each(2, 1 << 56), 1, allowance).moves.map(move => move.target)
-    == [:service(0), :service(1)]
-}
-
-test "a spur doesn't crowd out the services of a plan that's longer than usual" {
-  // The spur is the best first move, but six cuts do more if each goes to a house.
-  houses = List.filled_by(9, at => "house{at} end A 1 0.3")
-  spur = "span end track A w 0.01\ncustomer farm track A 1 0.4\ncustomer shed track A 1 0"
-  circuit = circuit_of(one_span("180 260", "noon", houses.map(line => line[..])) + spur)
-  allowance = Allowance { may_move_spurs: true, max_cuts: 6 }
-  expect find_plan(circuit, 1, 1, allowance).moves.map(move => move.target) == [:spur(2)]
-  moves = find_plan(circuit, 6, 1, allowance).moves
-  expect moves.size == 6 and moves.all(move => move.target is :service(_))
-}
-
-test "more cuts than any plan could use change nothing, even in a narrow search" (
-  drawn: DrawnRoad,
-) {
-  circuit = circuit_of(drawn.text())
-  free = find_plan(circuit, 3, 1, Allowance { may_move_spurs: true })
-  expect find_plan(circuit, 3, 1, Allowance { may_move_spurs: true, max_cuts: 18 }).moves
-    == free.moves
-}
-
-test "a spur isn't moved for a small gain, or for balance at the source's own pole" {
-  (take_off, kilowatts) = each(("end", 0.03), ("tx", 3.0))
-  spur = "span {take_off} track A w 0.1\ncustomer barn track A 1 {kilowatts}"
-  circuit = circuit_of(one_span("200 253", "noon", ["farm end A 1 3"]) + spur)
-  expect find_plan(circuit, 4, 50, Allowance { may_move_spurs: true }).moves.is_empty()
-}
-
-test "two moves that leave the least excess are passed over if the second visit isn't paid for" {
-  // The shed to C and the farm to B would leave 0.09 V less, but gain too little over one move.
-  circuit = circuit_of("""
-    source tx 230
-    limits 228 232
-    times day night
-    wire w 0.3 0.25 0.4 0.3
-    span tx road ABC w 0.02
-    span road end ABC w 0.14
-    span road lane AC w 0.02
-    customer barn end A 0.9 3 1
-    customer house lane A 0.9 1 0
-    customer mill road A 0.9 4 0
-    customer shed end B 0.9 0 0
-    customer farm end A 0.9 6 1
-    """)
-  expect find_plan(circuit, 2, 50).moves
-    == [Move { target: :service(4), to: :c }, Move { target: :service(0), to: :b }]
-}
-
-test "what's left of a longer plan may give up a sliver of excess for a better balance" {
-  // On A the barn would leave 0.4 V less excess, and 2.1 A more imbalance. A move needs 0.8 V or
-  // 2.07 A, and moving the farm to A as well would gain neither.
-  circuit = circuit_of("""
-    source tx 230
-    limits 226 234
-    times day night
-    wire w 0.3 0.25 0.4 0.3
-    span tx end ABC w 0.22
-    span tx lane BC w 0.04
-    customer roof end C 0.9 -1 0
-    customer barn end B 0.9 4 0
-    customer farm end B 0.9 8 0
-    """)
-  expect find_plan(circuit, 2, 50).moves == [Move { target: :service(1), to: :c }]
-}
-
-test "a lopsided feeder gets a plan even if each of its customers is small" {
-  customers = List.filled_by(60, number => "house{number} end A 1 0.1 0.1")
-  plan =
-    find_plan(circuit_of(one_span("180 260", "dawn dusk", customers.map(line => line[..]))), 2, 5)
-  expect plan.moves.size == 2
-}
+// ---- Against the plans with fewer moves allowed ----
 
 test "allowing more moves costs less excess than the 0.35 V that a move has to gain" {
   circuit = circuit_of(tempting_balance)

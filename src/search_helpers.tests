@@ -1,10 +1,10 @@
 // What the tests of the search's modules share.
 import ./allowance { Allowance }
+import ./beam { Width }
 import ./draft { Draft, Score, draft_of_plan, score_of }
 import ./feeder { Phase, Target }
 import ./helpers { Choice }
 import ./plan { Move, Plan }
-import ./search { Width }
 
 pub fn final_score(plan: Plan) -> Score { score_of(plan.circuit, plan.stages[plan.moves.size]) }
 

@@ -1,8 +1,9 @@
 // Drops the moves that a draft can do without. The best draft of its length may owe its place to a
 // sliver of excess, from a move that does nothing else.
 import parallel
-import ./allowance { moves_nobody_twice }
+import ./allowance { is_allowed_wherever, moves_nobody_twice }
 import ./circuit { Circuit }
+import ./cuts { fewer_moves_cut_no_more }
 import ./draft { Draft, draft_of_plan, score_of }
 import ./estimate { Estimate, customers_outside }
 import ./forecast { Forecast, UpperBounds }
@@ -29,8 +30,13 @@ pub fn Pruner.stay_close_to(edit self, draft: Draft) {
 }
 
 pub fn Pruner.without_spare_moves(self, draft: Draft) -> Draft {
+  spec feeder = @circuit.feeder
+
   claim result.moves.size <= draft.moves.size
   claim every move in result.moves { draft.moves.has(move) }
+  claim is_allowed_wherever(feeder, result.moves, draft.moves) by {
+    fewer_moves_cut_no_more(feeder, result.moves, draft.moves, feeder.taps.size)
+  }
 
   shorter = @shortened(draft) else return draft
   @without_spare_moves(shorter)

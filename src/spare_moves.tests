@@ -1,7 +1,7 @@
+import ./allowance { Allowance }
 import ./draft { Score }
 import ./feeder { Phase }
 import ./helpers { Choice, circuit_of, one_span, tempting_balance }
-import ./allowance { Allowance }
 import ./search { find_plan }
 import ./search_helpers { a_moves_worth, final_score }
 import ./worth { gain_needed }
