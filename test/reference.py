@@ -7,15 +7,14 @@ inverts the network's admittance matrix.
 import cmath
 import copy
 import math
-import os
 import random
 import re
-import subprocess
 import sys
 from dataclasses import dataclass
 
 sys.dont_write_bytecode = True
 from feeders import SOURCE_VOLTS, WIRES, invent
+from program import run
 
 SOURCE = {"N": 0} | {p: cmath.rect(SOURCE_VOLTS, -at * math.tau / 3) for at, p in enumerate("ABC")}
 MILLIVOLT = 0.001
@@ -162,14 +161,8 @@ def reconnect_spur(feeder, first, take_off, old, new):
 def check(feeder, may_move_spurs=False, max_cuts=None, options=()):
     """Returns the moves in the feeder's plan."""
     feeder = copy.deepcopy(feeder)
-    with open("feeder", "w") as file:
-        file.write(feeder.text())
-    command = [os.environ["PROGRAM"], "feeder", *options]
-    if may_move_spurs:
-        command += ["--spurs"]
-    if max_cuts is not None:
-        command += ["--cuts", str(max_cuts)]
-    report = subprocess.run(command, check=True, capture_output=True, text=True).stdout
+    limits = ["--spurs"] * may_move_spurs + ["--cuts", max_cuts] * (max_cuts is not None)
+    report = run(feeder.text(), *options, *limits).output
     moves = re.findall(r"\d\. Move (.+) at pole p(\d+) from (\w) to (\w)\.(?:\n {5}It cuts off (.+)\.)?", report)
     top, now, *stages = re.split(r"^(?:Now|After move)", report, flags=re.MULTILINE)
     steps, overview, verdict, _ = top.split("\n\n")
@@ -250,10 +243,8 @@ def is_overloaded(feeder):
 
 
 def check_refusal(feeder):
-    with open("feeder", "w") as file:
-        file.write(feeder.text())
-    run = subprocess.run([os.environ["PROGRAM"], "feeder", "--road-order"], capture_output=True, text=True)
-    assert (run.returncode, run.stdout) == (1, "") and "the sweep didn't settle" in run.stderr
+    refused = run(feeder.text(), "--road-order", exit_code=1)
+    assert refused.output == "" and "the sweep didn't settle" in refused.errors
 
 
 def check_road_order(feeder, may_move_spurs, max_cuts, options):
