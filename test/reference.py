@@ -1,91 +1,18 @@
 #!/usr/bin/env python3
-"""Follows the printed plans for invented feeders, and checks them with a different method.
-
-The reference doesn't sweep. It treats the neutral as a fourth conductor with nodes of its own, and
-inverts the network's admittance matrix.
-"""
+"""Follows the printed plans for invented feeders, and checks them with the solver in nodal.py."""
 import cmath
 import copy
 import math
 import random
-import re
 import sys
-from dataclasses import dataclass
 
 sys.dont_write_bytecode = True
-from feeders import SOURCE_VOLTS, WIRES, invent
+from feeders import invent
+from nodal import Network
+from printed import read_report
 from program import run
 
-SOURCE = {"N": 0} | {p: cmath.rect(SOURCE_VOLTS, -at * math.tau / 3) for at, p in enumerate("ABC")}
 MILLIVOLT = 0.001
-WARNING = "  NOT IN ROAD ORDER, for safety. Make the moves in the order listed."
-
-
-def inverse(matrix):
-    size = len(matrix)
-    rows = [row + [float(i == j) for j in range(size)] for i, row in enumerate(matrix)]
-    for i in range(size):
-        rows[i] = [value / rows[i][i] for value in rows[i]]
-        for j in range(size):
-            if j != i:
-                rows[j] = [a - rows[j][i] * b for a, b in zip(rows[j], rows[i])]
-    return [row[size:] for row in rows]
-
-
-@dataclass
-class Solution:
-    volts: list  # for each row of the customer table
-    kilowatts: list  # from the source, to the loads, and lost
-    source_amps: list  # in A, B, C and the neutral
-    neutral_amps: dict  # the size of the current in the span that ends at each pole
-
-
-class Network:
-    def __init__(self, feeder):
-        self.feeder = feeder
-        self.wires = [
-            ((span.start, wire), (span.end, wire), span.km * WIRES[span.wire][wire == "N"])
-            for span in feeder.spans
-            for wire in span.phases + "N"
-        ]
-        self.nodes = [end for _, end, _ in self.wires]
-        admittance = {(a, b): 0 for a in self.nodes for b in self.nodes}
-        for start, end, ohms in self.wires:
-            for pair, sign in [((start, start), 1), ((end, end), 1), ((start, end), -1), ((end, start), -1)]:
-                if pair in admittance:
-                    admittance[pair] += sign / ohms
-        self.impedance = inverse([[admittance[a, b] for b in self.nodes] for a in self.nodes])
-
-    def solve(self, phases, time):
-        loads = [
-            (c.pole, phase, c.kilowatts[time] * 1000 / len(c.phases) * complex(1, math.tan(math.acos(c.power_factor))))
-            for c in self.feeder.customers
-            for phase in phases[c.name]
-        ]
-        volts = {node: SOURCE[node[1]] for node in self.nodes + [(0, wire) for wire in SOURCE]}
-        for _ in range(40):
-            injected = dict.fromkeys(volts, 0)
-            for pole, phase, power in loads:
-                amps = (power / (volts[pole, phase] - volts[pole, "N"])).conjugate()
-                injected[pole, phase] -= amps
-                injected[pole, "N"] += amps
-            for node, row in zip(self.nodes, self.impedance):
-                volts[node] = SOURCE[node[1]] + sum(ohms * injected[at] for ohms, at in zip(row, self.nodes))
-        losses = sum((abs(volts[start] - volts[end]) ** 2 / ohms).real for start, end, ohms in self.wires)
-        flowing = [(start, end, (volts[start] - volts[end]) / ohms) for start, end, ohms in self.wires]
-        leaving = [sum(amps for start, _, amps in flowing if start == (0, p)) - injected[0, p] for p in "ABC"]
-        source = sum(SOURCE[p] * amps.conjugate() for p, amps in zip("ABC", leaving)).real
-        return Solution(
-            volts=[abs(volts[pole, phase] - volts[pole, "N"]) for pole, phase, _ in loads],
-            kilowatts=[source / 1000, sum(c.kilowatts[time] for c in self.feeder.customers), losses / 1000],
-            source_amps=leaving + [sum(leaving)],
-            neutral_amps={pole: abs(amps) for _, (pole, wire), amps in flowing if wire == "N"},
-        )
-
-
-def cells(table):
-    """Columns are at least two spaces apart, and a cell may hold single ones."""
-    return [re.split(" {2,}", line.strip()) for line in table.splitlines()]
 
 
 def check_volts(feeder, cell, expected):
@@ -108,28 +35,27 @@ def imbalance(feeder, solutions):
     return math.sqrt(squares / sum(span.km for span in spans) / feeder.times)
 
 
-def check_stage(network, phases, printed, summary):
+def check_stage(network, phases, stage):
     """Compares one stage's two tables, and its row in the overview, with the reference.
 
     Returns all of its voltages, and the customers who are outside the limits.
     """
     feeder = network.feeder
-    powers, customers = map(cells, printed.split("\n\n")[:2])
     taps = [[c.name, f"p{c.pole}", phase] for c in feeder.customers for phase in phases[c.name]]
-    assert [row[:3] for row in customers[1:]] == taps
+    assert [row[:3] for row in stage.customers] == taps
     solutions = [network.solve(phases, time) for time in range(feeder.times)]
-    for time, (solution, row) in enumerate(zip(solutions, powers[2:], strict=True)):
-        assert row[0] == f"t{time}" and customers[0][3 + time] == f"t{time} V"
+    for time, (solution, row) in enumerate(zip(solutions, stage.powers, strict=True)):
+        assert row[0] == f"t{time}" and stage.voltage_columns[time] == f"t{time} V"
         for cell, expected in zip(row[1:4], solution.kilowatts, strict=True):
             assert abs(float(cell) - expected) <= 0.000501
         for cell, expected in zip(row[4:], solution.source_amps, strict=True):
             check_amps(cell, expected)
-        for customer, expected in zip(customers[1:], solution.volts, strict=True):
+        for customer, expected in zip(stage.customers, solution.volts, strict=True):
             check_volts(feeder, customer[3 + time], expected)
 
     readings = [volts for solution in solutions for volts in solution.volts]
-    outside = {row[0] for row in customers[1:] if any(cell.startswith(("LOW", "HIGH")) for cell in row[3:])}
-    _, amps, mean_losses, lowest, highest, count = summary
+    outside = {row[0] for row in stage.customers if any(cell.startswith(("LOW", "HIGH")) for cell in row[3:])}
+    _, amps, mean_losses, lowest, highest, count = stage.summary
     assert abs(float(amps) - imbalance(feeder, solutions)) <= 0.0501
     assert abs(float(mean_losses) - sum(s.kilowatts[2] for s in solutions) / feeder.times) <= 0.000501
     check_volts(feeder, lowest, min(readings))
@@ -162,50 +88,46 @@ def check(feeder, may_move_spurs=False, max_cuts=None, options=()):
     """Returns the moves in the feeder's plan."""
     feeder = copy.deepcopy(feeder)
     limits = ["--spurs"] * may_move_spurs + ["--cuts", max_cuts] * (max_cuts is not None)
-    report = run(feeder.text(), *options, *limits).output
-    moves = re.findall(r"\d\. Move (.+) at pole p(\d+) from (\w) to (\w)\.(?:\n {5}It cuts off (.+)\.)?", report)
-    top, now, *stages = re.split(r"^(?:Now|After move)", report, flags=re.MULTILINE)
-    steps, overview, verdict, _ = top.split("\n\n")
-    doubles_back = "--road-order" in options and moves != in_road_order(feeder, moves)
-    assert report.count(WARNING) == steps.endswith("\n" + WARNING) == doubles_back
-    _, first_summary, *summaries = cells(overview)
+    report = read_report(run(feeder.text(), *options, *limits).output)
+    moves = report.moves
+    assert report.warns_of_order == ("--road-order" in options and moves != in_road_order(feeder, moves))
 
     network = Network(feeder)
     phases = {customer.name: customer.phases for customer in feeder.customers}
     poles = {customer.name: customer.pole for customer in feeder.customers}
-    before, outside = check_stage(network, phases, now, first_summary)
+    before, outside = check_stage(network, phases, report.stages[0])
     cut_off = []
-    for (target, pole, old, new, listed), printed, summary in zip(moves, stages, summaries, strict=True):
-        assert new != old and new in feeder.reaching(int(pole))
-        assert printed.splitlines()[0].endswith(f": {target} at pole p{pole} from {old} to {new}")
-        if target.startswith("spur "):
-            names = reconnect_spur(feeder, int(target.removeprefix("spur p")), int(pole), old, new)
-            assert may_move_spurs and names == listed.split(", ")
+    for move, stage in zip(moves, report.stages[1:], strict=True):
+        assert move.new != move.old and move.new in feeder.reaching(move.pole)
+        assert stage.heading.endswith(f": {move.target} at pole p{move.pole} from {move.old} to {move.new}")
+        if move.spur is not None:
+            names = reconnect_spur(feeder, move.spur, move.pole, move.old, move.new)
+            assert may_move_spurs and names == move.cuts_off
             network = Network(feeder)
         else:
-            names = [target]
-            assert poles[target] == int(pole) and not listed
+            names = [move.target]
+            assert poles[move.target] == move.pole and not move.cuts_off
         for name in names:
-            assert phases[name] == old and name not in feeder.kept and name not in cut_off
-            phases[name] = new
+            assert phases[name] == move.old and name not in feeder.kept and name not in cut_off
+            phases[name] = move.new
         cut_off += names
-        after, outside = check_stage(network, phases, printed, summary)
+        after, outside = check_stage(network, phases, stage)
         for was, volts in zip(before, after, strict=True):
             assert min(was, feeder.low) - MILLIVOLT <= volts <= max(was, feeder.high) + MILLIVOLT
         before = after
-    check_verdict(feeder, verdict, outside)
+    check_verdict(feeder, report.verdict, outside)
     assert max_cuts is None or len(cut_off) <= max_cuts
     return moves
 
 
 def in_road_order(feeder, moves, pole=0):
     beyond = [in_road_order(feeder, moves, span.end) for span in feeder.spans if span.start == pole]
-    return sum(beyond, [move for move in moves if int(move[1]) == pole])
+    return sum(beyond, [move for move in moves if move.pole == pole])
 
 
 def round_trip(feeder, moves):
     """A span is driven whenever one stop is beyond it and the next isn't, or the other way round."""
-    stops = [0, *(int(move[1]) for move in moves), 0]
+    stops = [0, *(move.pole for move in moves), 0]
     km = 0
     for span in feeder.spans:
         beyond = feeder.beyond(span.end)
@@ -222,11 +144,11 @@ def is_safe(feeder, moves):
         return [round(volts, 3) for time in range(feeder.times) for volts in network.solve(phases, time).volts]
 
     before = readings()
-    for target, pole, old, new, _ in moves:
-        names = [target]
-        if target.startswith("spur "):
-            names = reconnect_spur(feeder, int(target.removeprefix("spur p")), int(pole), old, new)
-        phases |= dict.fromkeys(names, new)
+    for move in moves:
+        names = [move.target]
+        if move.spur is not None:
+            names = reconnect_spur(feeder, move.spur, move.pole, move.old, move.new)
+        phases |= dict.fromkeys(names, move.new)
         after = readings()
         if not all(min(was, feeder.low) <= volts <= max(was, feeder.high) for was, volts in zip(before, after)):
             return False
@@ -272,7 +194,7 @@ for seed in range(60):
     feeder = invent(rng, poles=10, customers=14, times=3, has_many_spurs=True)
     feeder.kept = tuple(customer.name for customer in rng.sample(feeder.customers, seed % 3))
     moves += check(feeder, may_move_spurs=True, max_cuts=rng.choice([None, None, 1, 2, 3, 5]))
-spurs = sum(target.startswith("spur ") for target, *_ in moves)
+spurs = sum(move.spur is not None for move in moves)
 assert spurs >= 20, f"only {spurs} spurs were moved, so little was checked"
 print(len(moves), "more moves checked, and", spurs, "were of spurs")
 
