@@ -34,8 +34,8 @@ These are the program's rules, in the electrician's words. README.md explains *s
   move, on average.
 - If the longer plan leaves fewer customers outside, its extra cures don't count as extra moves. A
   move that only prepares a cure does count.
-- Excess comes first. So a plan may raise the imbalance or the losses by any amount to reduce it, and
-  the last move allowed may go to something that takes off more excess than a cure would.
+- Excess comes first. So a plan may raise the imbalance or the losses by any amount to reduce it,
+  and the last move allowed may go to something that takes off more excess than a cure would.
 - Better balance and fewer visits may cost some excess. In all that's less than a move's worth,
   beside the plan for any smaller `--moves` with the other options the same.
 
@@ -71,13 +71,13 @@ These are the program's rules, in the electrician's words. README.md explains *s
   judged on its own.
 - A sweep gets 500 passes to settle. If the feeder as it stands fails that or the power check at any
   time of day, there's no report. A move that fails either is never suggested.
-- A *line from the source* is a span from the source's pole and all that's beyond it. Each settles on
-  its own, so no move changes a voltage on another, or is refused for someone there.
+- A *line from the source* is a span from the source's pole and all that's beyond it. Each settles
+  on its own, so no move changes a voltage on another, or is refused for someone there.
 
 ### The feeder's file
 - A file needs a customer. Every phase reaches the source's own pole, and a customer may be there.
-- A `keep` line may repeat a name, or name a three-phase customer. One with no name is a mistake, and
-  so is one with names that aren't customers', which are all listed.
+- A `keep` line may repeat a name, or name a three-phase customer. One with no name is a mistake,
+  and so is one with names that aren't customers', which are all listed.
 - A file's lines end in LF or CR LF. Any other line break within a line is a mistake, even in a
   comment.
 - Numbers have to be in these ranges, which keep the arithmetic from overflowing: 1 to a million
