@@ -35,6 +35,7 @@ pub fn Pruner.without_spare_moves(self, draft: Draft) -> Draft {
   claim result.moves.size <= draft.moves.size
   claim every move in result.moves { draft.moves.has(move) }
   claim is_allowed_wherever(feeder, result.moves, draft.moves) by {
+    // Some of the same moves can only cut off fewer customers.
     fewer_moves_cut_no_more(feeder, result.moves, draft.moves, feeder.taps.size)
   }
 
